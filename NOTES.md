@@ -1,0 +1,44 @@
+# Notes
+
+## Open questions about the spec
+1. **Should a rent ever be below zero?** The spec's sum can give that. If someone gets a room that they valued at less than their part of the surplus, the others pay them to take it. Stopping at zero would break "an equal part", so the sum is kept as it's written, and the result says plainly who is paid.
+2. **Who starts the reveal?** "Once all have answered, the app picks" is taken at its word: the last answer reveals everything, and there's no button for the host.
+3. **Can there be more bedrooms than people, or fewer?** No. Each housemate gets one room, so a house has 2 to 5 bedrooms and waits for as many people. A couple answers as one.
+4. **Does the reveal show every figure, or only the winning ones?** Every figure, to the housemates alone, so that each of them can check the result.
+
+## Rules that must always hold
+The result:
+- Everyone gets one room, and no other assignment has a higher combined value.
+- My rent is my own figure for my room, less an equal part of the surplus, to the cent.
+- The rents add up exactly to the total.
+- I never pay more than I said my room was worth.
+
+The figures:
+- My figures cover every room, none is below zero, and they add up exactly to the total.
+- Only I can give my figures.
+- Until the reveal, nobody else can learn anything about my figures but that I've given them. That includes the host.
+- Nothing is revealed until every room has a housemate and all of them have answered, and the result is made from just those answers.
+- My figures are never used for a rent or for rooms other than the ones that I saw.
+- After the reveal nothing changes: not a figure, a rent, a room or who is in the house.
+
+Who may see and do what:
+
+| Who | Sees | May, until the reveal |
+|-|-|-|
+| Anyone with an account | Nothing of other people's houses, not even that they exist | Set up a house, and so be its host |
+| Anyone with a house's invitation link | Its name, its host's name, its rent and its rooms, while it has a free place | Sign in and join it |
+| A housemate | The house, who is in it, who has answered, and their own figures. After the reveal, all the figures and rents | Give, change or take back their own figures, and leave |
+| The host, who is a housemate too | The same, and the invitation link | Edit or delete the house, replace its link, and remove a housemate. The host can't leave |
+
+Nobody is in charge of the site as a whole, so there's no admin who could look inside a house.
+
+## Other rules that a user would notice
+- If several assignments tie, the one whose lowest rent is highest wins, which avoids a rent below zero where a tie allows it. If that ties too, those who joined earlier get the rooms that are listed earlier.
+- If the surplus doesn't divide evenly, those who joined last each get one cent more off.
+- Changing the rent, the currency or anything about the rooms clears everyone's figures. Renaming the house doesn't.
+- The host can't leave fewer rooms than there are housemates.
+- Someone who leaves or is removed loses their figures. The others keep theirs.
+- Removing a housemate replaces the invitation link, so that they can't come back with the old one.
+- A house can't be deleted after the reveal, since it's everyone's record. To try again, any housemate can set up a new house from its rooms.
+- The total is from 0.01 to 10,000,000, in a currency that has cents.
+- Housemates who have the same name are numbered, as in "Sam" and "Sam (2)".
