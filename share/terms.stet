@@ -1,0 +1,37 @@
+// What a host enters about a house. A form shows the message that follows each `where`.
+
+pub const min_rooms = 2
+pub const max_rooms = 5
+
+pub type Money = Decimal(2)
+pub type Rent = Money where 0 < it <= 10_000_000, "Enter a rent from 0.01 to 10,000,000."
+
+// Each of these has cents, as Money does.
+pub table Currency | code: Str | label: Str {
+  usd              | "USD"     | "US dollars"
+  eur              | "EUR"     | "Euros"
+  gbp              | "GBP"     | "British pounds"
+  cad              | "CAD"     | "Canadian dollars"
+  aud              | "AUD"     | "Australian dollars"
+  nzd              | "NZD"     | "New Zealand dollars"
+  chf              | "CHF"     | "Swiss francs"
+  inr              | "INR"     | "Indian rupees"
+}
+
+pub type HouseName = Text
+  where not it.is_blank() and it.char_count() <= 60, "Name the house, in up to 60 characters."
+
+pub type RoomName = Text
+  where not it.is_blank() and it.char_count() <= 30, "Name the room, in up to 30 characters."
+
+pub type RoomNote = Text where it.char_count() <= 200, "Keep this to 200 characters."
+
+// `id` only tells the rows of a form apart. Everywhere else, a room goes by its position.
+pub data Room { key id: Int, name: RoomName, note: RoomNote = "" }
+
+pub type Rooms = List<Room> where min_rooms <= it.size <= max_rooms, "List 2 to 5 bedrooms."
+
+// Everything that a housemate's figures depend on.
+pub data Terms { total: Rent, currency: Currency = :usd, rooms: Rooms }
+
+pub data Details { name: HouseName, terms: Terms }
