@@ -6,6 +6,9 @@ pub const max_rooms = 5
 pub type Money = Decimal(2)
 pub type Rent = Money where 0 < it <= 10_000_000, "Enter a rent from 0.01 to 10,000,000."
 
+// Figures and rents are worked out in cents. No figure is over the highest rent.
+pub type Cents = Int where 0 <= it <= 1_000_000_000, "A figure has to be from zero to the total."
+
 // Each of these has cents, as Money does.
 pub table Currency | code: Str | label: Str {
   usd              | "USD"     | "US dollars"
