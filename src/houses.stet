@@ -6,10 +6,15 @@ import ../share/terms { Details, Room }
 import ./access
 import ./state { House, State }
 
-pub data ListedHouse { key id: Text, details: Details }
+// All that one housemate may see of a house.
+pub data HouseView { key id: Text, details: Details }
 
-export query mine(user: User, db: State) -> List<ListedHouse> {
-  access.own_houses(db, user).map(((id, house)) => ListedHouse { id, details: house.details })
+export query mine(user: User, db: State) -> List<HouseView> {
+  access.own_house_ids(db, user).map(id => one(user, db, id))
+}
+
+export query one(user: User, db: State, id: Text) -> HouseView {
+  HouseView { id, details: access.house(db, user, id).details }
 }
 
 // Returns the new house's id.

@@ -1,0 +1,8 @@
+// Money as the page writes it.
+import locale
+import ../../share/terms { Currency, Money }
+
+// A whole amount is written without its cents.
+pub fn money(cents: Int, currency: Currency) -> Text {
+  locale.money(Money.units(cents), currency.code, decimals: if cents % 100 == 0 { 0 } else { 2 })
+}

@@ -1,0 +1,104 @@
+// The screen where a host enters the rent and the bedrooms.
+import editing { Draft }
+import icons { Icon }
+import router
+import ../../share/terms { Currency, Details, Room, max_rooms, min_rooms }
+import ../../src/houses
+import ./layout { Field, MemberLayout }
+
+view NewHouseScreen() at "/new" in MemberLayout {
+  var draft = Draft<Details>.blank().preset((edit new) => {
+    for id in 0..min_rooms { new.terms.rooms.add().id.set(id) }
+  })
+
+  <title>"Set up a house"</title>
+  <div class="stack one-column">
+    <hgroup>
+      <h1>"Set up a house"</h1>
+      <p>"You'll be its host. Next you invite the others, and answer just as they do."</p>
+    </hgroup>
+    <form
+      class="card"
+      edits={edit @draft}
+      key={1}
+      on.submit={
+        id = await Server.houses.create(form)
+        router.push("/houses/{id}")
+      }
+    >
+      <HouseFields details={edit @draft}/>
+      <footer>
+        <button type="button" on.click={router.return_to("/")}>"Cancel"</button>
+        <button class="primary">"Create house"</button>
+      </footer>
+    </form>
+  </div>
+}
+
+view HouseFields(edit details: Draft<Details>) {
+  live room_count = @details.terms.rooms.size
+
+  <Field label="Name of the house" placeholder="14 Elm Street" value={edit @details.name} required/>
+  <div class="pair">
+    <Field label="Total rent" type="number" step="0.01" value={edit @details.terms.total} required/>
+    <label>
+      "Currency"
+      <select value={edit @details.terms.currency}>
+        for currency in Currency.all { <option value={currency.name}>{currency.label}</option> }
+      </select>
+    </label>
+  </div>
+  <hgroup>
+    <h2>"Bedrooms"</h2>
+    <p>"List one for each housemate, including you, up to {max_rooms}."</p>
+  </hgroup>
+  for position, _ in @details.terms.rooms {
+    <RoomFields
+      room={edit @details.terms.rooms[position]}
+      position={position}
+      may_remove={@room_count > min_rooms}
+      on.remove={_ = @details.terms.rooms.remove(position)}
+    />
+  }
+  <div>
+    <button
+      type="button"
+      disabled={@room_count >= max_rooms}
+      on.click={@details.terms.rooms.add().id.set(Random.below(1 << 50))}
+    >
+      <Icon name={icons.plus}/>
+      "Add a bedroom"
+    </button>
+  </div>
+}
+
+view RoomFields(edit room: Draft<Room>, position: Int, may_remove: Bool, on.remove) {
+  live number = position + 1
+
+  <div class="bedroom room-{position}">
+    <div>
+      <input
+        aria-label="Name of room {@number}"
+        placeholder="Name, such as Attic"
+        value={edit @room.name}
+        required
+      />
+    </div>
+    <div class="note">
+      <input
+        aria-label="Notes on room {@number}"
+        placeholder="Size, light, noise… (optional)"
+        value={edit @room.note}
+      />
+    </div>
+    <button
+      type="button"
+      class="ghost icon"
+      aria-label="Remove room {@number}"
+      disabled={not may_remove}
+      on.click={on.remove()}
+    >
+      <Icon name={icons.x}/>
+    </button>
+  </div>
+}
