@@ -1,18 +1,52 @@
 // Who may see and do what. Queries and mutations get their rows from these functions, and don't
 // test the user themselves.
 import calls
-import server/backend { User }
 import ./state { House, State }
 
-// The houses that `user` is in, newest first.
-pub fn own_house_ids(db: State, user: User) -> List<Text> {
-  db.houses.all_with_key(it => it.housemate, user.id).reversed().keys()
+// The houses that someone is in, newest first.
+pub fn own_house_ids(db: State, user_id: Str) -> List<Text> {
+  db.houses.all_with_key(it => it.housemate, user_id).reversed().keys()
 }
 
-// A stranger is told the same whether or not the house exists.
-pub fn house(db: State, user: User, id: Str) -> House {
-  claim succeeds == (db.houses.get(id) is some(saved) and saved.housemates.has(user.id))
+pub type Action = see | leave | manage
 
-  if db.houses.get(id) is some(found) and found.housemates.has(user.id) { return found }
+// Returns why a housemate may not do something, or none if they may. The first match wins.
+table refusal(action: Action, is_host: Bool) -> Str? {
+  :leave  | true  => "The host can't leave, but can delete the house."
+  :manage | false => "Only the host can do that."
+  _       | _     => none
+}
+
+// The page is sent these answers, so that it offers only what the server would allow.
+pub fn may(saved: House, user_id: Str, action: Action) -> Bool {
+  refusal(action, is_host: saved.host_id() == user_id) is none
+}
+
+// Returns the house if the user may do `action` in it. A stranger is told the same whether or not
+// it exists.
+pub fn house(db: State, user_id: Str, id: Str, action: Action) -> House {
+  claim if succeeds {
+    db.houses.get(id) == result and result.housemates.has(user_id)
+  }
+
+  if db.houses.get(id) is some(saved) and saved.housemates.has(user_id) {
+    if refusal(action, is_host: saved.host_id() == user_id) is some(reason) {
+      fail calls.forbidden(reason)
+    }
+
+    return saved
+  }
+
   fail calls.not_found("You aren't in that house, or it has been deleted.")
+}
+
+// Returns the house that a link leads to, and its id. Once it's full, only its housemates get it.
+pub fn invited_house(db: State, user_id: Str, code: Str) -> (Text, House) {
+  (id, saved) = db.houses.find(it => it.invitation_code, code)
+    else fail calls.not_found("That link no longer works. Ask your host for a new one.")
+  if saved.is_full() and not saved.housemates.has(user_id) {
+    fail calls.forbidden("That house is full. Every room has a housemate.")
+  }
+
+  (id, saved)
 }

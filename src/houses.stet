@@ -4,24 +4,61 @@ import unicode
 import server/backend { Tx, User }
 import ../share/terms { Details, Room }
 import ./access
+import ./account
 import ./state { House, State }
 
+pub data Housemate { key id: Text, name: Text, is_host: Bool, is_you: Bool }
+
 // All that one housemate may see of a house.
-pub data HouseView { key id: Text, details: Details }
+pub data HouseView {
+  key id: Text,
+  details: Details,
+  housemates: List<Housemate>,
+  may_manage: Bool,
+  may_leave: Bool,
+  invitation_code: Text?,
+}
 
 export query mine(user: User, db: State) -> List<HouseView> {
-  access.own_house_ids(db, user).map(id => one(user, db, id))
+  access.own_house_ids(db, user.id).map(id => one(user, db, id))
 }
 
 export query one(user: User, db: State, id: Text) -> HouseView {
-  HouseView { id, details: access.house(db, user, id).details }
+  house = access.house(db, user.id, id, :see)
+  names = numbered(house.housemates.map(user_id => account.name_of(db, user_id)))
+  may_manage = access.may(house, user.id, :manage)
+  HouseView {
+    id,
+    details: house.details,
+    housemates: List.filled_by(names.size, position => {
+      user_id = house.housemates[position]
+      Housemate {
+        id: user_id,
+        name: names[position],
+        is_host: user_id == house.host_id(),
+        is_you: user_id == user.id,
+      }
+    }),
+    may_manage,
+    may_leave: access.may(house, user.id, :leave),
+    invitation_code: if may_manage { house.invitation_code } else { none },
+  }
+}
+
+// Tells apart housemates who have the same name.
+fn numbered(names: [Text]) -> List<Text> {
+  keys = names.map(name => unicode.name_key(name))
+  List.filled_by(names.size, position => {
+    namesakes = keys[..position].count(key => key == keys[position])
+    if namesakes == 0 { names[position] } else { "{names[position]} ({namesakes + 1})" }
+  })
 }
 
 // Returns the new house's id.
-export mutation create(user: User, edit db: State, edit tx: Tx, details: Details) -> Text {
+export mutation create(edit db: State, edit tx: Tx, details: Details) -> Text {
   check_rooms_differ(details.terms.rooms)
   id = tx.new_id()
-  db.houses.insert(id, House { details, housemates: [user.id] })
+  db.houses.insert(id, House { details, housemates: [tx.user_id], invitation_code: tx.new_id() })
   id
 }
 

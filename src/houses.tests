@@ -1,24 +1,10 @@
 import test_tabs { css }
 import server/scenarios { anonymous }
 import ./account { joined }
+import ./household { elm_street }
 import ./main { play }
 
 with scenarios
-
-// The house that most tests use.
-pub fn elm_street() -> Details {
-  Details {
-    name: "Elm Street",
-    terms: terms.Terms {
-      total: 3000,
-      rooms: [
-        Room { id: 1, name: "Attic", note: "Skylight and its own shower" },
-        Room { id: 2, name: "Garden" },
-        Room { id: 3, name: "Box" },
-      ],
-    },
-  }
-}
 
 test "each person's list has just their own houses, newest first" with test_tabs {
   play(() => {
@@ -78,3 +64,5 @@ test "a stranger can't tell a house from one that doesn't exist" {
       and e.message == "You aren't in that house, or it has been deleted."
   })
 }
+
+expect numbered(["Sam", "Bo", "sam", "Sam"]) == ["Sam", "Bo", "sam (2)", "Sam (3)"]

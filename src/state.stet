@@ -4,20 +4,23 @@ import server/members
 import server/saved_state
 import server/store
 import ../share/terms { Details }
+import ./rules
 
 pub type UserName = Text
   where not it.is_blank() and it.char_count() <= 40, "Enter a name of up to 40 characters."
 
 // `housemates` has their user ids in the order that they joined, so the host's is first.
-pub data House { details: Details, housemates: List<Text> }
+pub data House { details: Details, housemates: List<Text>, invitation_code: Text }
   where 1 <= housemates.size <= details.terms.rooms.size
 
 pub fn House.host_id(self) -> Str { @housemates[0] }
+pub fn House.is_full(self) -> Bool { @housemates.size == @details.terms.rooms.size }
 
-pub data HouseIndexes { housemate: store.Index<Text> }
+pub data HouseIndexes { housemate: store.Index<Text>, invitation_code: store.Index<Text> }
 
 pub HouseIndexes is store.Indexes<Text, House> {
   fn add_keys(edit self, _id: Text, house: House) {
+    @invitation_code.add_unique(house.invitation_code)
     for user_id in house.housemates { @housemate.add(user_id) }
   }
 }
@@ -44,15 +47,21 @@ pub State is saved_state.Stored {
   // This runs after every change, whichever mutation made it. If a rule is broken, nothing is
   // saved.
   fn rules(before: State, after: State, edit tx: saved_state.Tx) {
-    State { names, houses } = after
+    State { names, houses: _ } = after
 
     only_own_name = names.all_changes(before.names, (user_id, _, _) => user_id == tx.user_id)
     tx.guard_rule("nobody can set someone else's name", only_own_name)
 
-    only_host = houses.all_changes(before.houses, (_, old_house, new_house) => {
-      (old_house else new_house else return true).host_id() == tx.user_id
-    })
+    kept_host = tx.keeps_rule(
+      "only its host can manage a house",
+      rules.only_host_manages(before, after, tx.user_id),
+    )
+    proved require kept_host
 
-    tx.guard_rule("only its host can set up, edit or delete a house", only_host)
+    kept_joining = tx.keeps_rule(
+      "nobody is put in a house by someone else",
+      rules.people_join_by_themselves(before, after, tx.user_id),
+    )
+    proved require kept_joining
   }
 }

@@ -1,0 +1,44 @@
+// The house and the people that most scenes start from.
+import server/scenarios { TestClient }
+import ../share/terms { Details, Room, Terms }
+import ./account { joined }
+import ./housemates
+import ./houses { HouseView }
+
+pub fn elm_street() -> Details {
+  rooms: List<Room> = [
+    Room { id: 1, name: "Attic", note: "Skylight and its own shower" },
+    Room { id: 2, name: "Garden", note: "Opens onto the patio, next to the kitchen" },
+    Room { id: 3, name: "Box" },
+  ]
+
+  Details { name: "Elm Street", terms: Terms { total: 3000, rooms } }
+}
+
+// Ann is the host.
+pub data Household { id: Text, code: Text, ann: TestClient, bo: TestClient, cy: TestClient }
+
+// Bo has joined. Cy has an account, and there's a place left for her.
+pub fn Household.without_cy() -> Household {
+  (ann, bo, cy) = (joined("Ann"), joined("Bo"), joined("Cy"))
+  id = ann.send(Server.houses.create(elm_street()))
+  code = code_of(ann, id)
+  _ = bo.send(Server.housemates.join(code))
+  Household { id, code, ann, bo, cy }
+}
+
+pub fn Household.full() -> Household {
+  home = Household.without_cy()
+  _ = home.cy.send(Server.housemates.join(home.code))
+  home
+}
+
+pub fn code_of(host: TestClient, id: Str) -> Text {
+  host.send(Server.houses.one(id)).invitation_code else panic("a host is shown the link")
+}
+
+pub fn Household.seen_by(self, person: TestClient) -> HouseView {
+  person.send(Server.houses.one(@id))
+}
+
+pub fn Household.names(self) -> List<Text> { @seen_by(@ann).housemates.map(person => person.name) }

@@ -1,0 +1,55 @@
+// Joining a house by its invitation link, and leaving it.
+import calls
+import server/backend { Tx, User }
+import ../share/terms { Details }
+import ./access
+import ./account
+import ./state { House, State }
+
+// What a link shows to whoever has it. `joined_id` is the house's id, if they're already in it.
+pub data Invitation { host_name: Text, details: Details, joined_id: Text? }
+
+export query invitation(user: User?, db: State, code: Text) -> Invitation by anyone {
+  user_id = user?.id else ""
+  (id, house) = access.invited_house(db, user_id, code)
+  Invitation {
+    host_name: account.name_of(db, house.host_id()),
+    details: house.details,
+    joined_id: if house.housemates.has(user_id) { id } else { none },
+  }
+}
+
+// Returns the house's id. Joining twice does no harm.
+export mutation join(edit db: State, edit tx: Tx, code: Text) -> Text {
+  (id, house) = access.invited_house(db, tx.user_id, code)
+  if not house.housemates.has(tx.user_id) {
+    db.houses.put(id, House { ..house, housemates: house.housemates + [tx.user_id] })
+  }
+
+  id
+}
+
+export mutation replace_link(edit db: State, edit tx: Tx, id: Text) {
+  house = access.house(db, tx.user_id, id, :manage)
+  db.houses.put(id, House { ..house, invitation_code: tx.new_id() })
+}
+
+export mutation leave(edit db: State, edit tx: Tx, id: Text) {
+  house = access.house(db, tx.user_id, id, :leave)
+  save_without(edit db, id, house, tx.user_id)
+}
+
+// This replaces the link too, or they could come straight back.
+export mutation remove(edit db: State, edit tx: Tx, id: Text, user_id: Text) {
+  house = access.house(db, tx.user_id, id, :manage)
+  if user_id == house.host_id() { fail calls.invalid("The host can't be removed.") }
+  if not house.housemates.has(user_id) { fail calls.not_found("They've already left the house.") }
+  save_without(edit db, id, House { ..house, invitation_code: tx.new_id() }, user_id)
+}
+
+fn save_without(edit db: State, id: Str, house: House, user_id: Str) {
+  db.houses.put(id, House {
+    ..house,
+    housemates: house.housemates.filter(other => other != user_id),
+  })
+}

@@ -1,0 +1,75 @@
+import tasks
+import server/scenarios { anonymous }
+import ./account { joined }
+import ./household { Household, code_of }
+import ./main { play }
+import ./houses
+
+with scenarios
+
+test "a link lets people in once each, until the house is full" {
+  play(() => {
+    home = Household.without_cy()
+    expect anonymous().send(Server.housemates.invitation(home.code)).host_name == "Ann"
+    expect anonymous().send(Server.housemates.join(home.code)) fails e and e.kind is :signed_out
+    for person in [home.bo, home.cy, home.cy] { _ = person.send(Server.housemates.join(home.code)) }
+    expect home.names() == ["Ann", "Bo", "Cy"]
+
+    full = "That house is full. Every room has a housemate."
+    expect joined("Di").send(Server.housemates.join(home.code)) fails e and e.message == full
+    expect anonymous().send(Server.housemates.invitation(home.code)) fails e and e.message == full
+  })
+}
+
+test "three people race for the last place, and one gets it" {
+  play(() => {
+    home = Household.without_cy()
+    racers = [copy home.cy, joined("Di"), joined("Ed")]
+    simulate(only: [], () => {
+      replies = tasks.map_index(3, i => racers[i].post_call(Server.housemates.join(home.code)))
+      expect replies.map(reply => reply.status()).sorted() == [200, 403, 403]
+    })
+
+    expect home.names().size == 3
+  })
+}
+
+test "someone who leaves loses sight of the house, but the host can't leave" {
+  play(() => {
+    home = Household.full()
+    home.bo.send(Server.housemates.leave(home.id))
+    expect home.names() == ["Ann", "Cy"] and home.bo.send(Server.houses.mine()).is_empty()
+    expect home.seen_by(home.bo) fails e and e.kind is :not_found
+
+    ann_id = home.seen_by(home.ann).housemates[0].id
+    expect home.ann.send(Server.housemates.leave(home.id)) fails e and e.kind is :forbidden
+    expect home.ann.send(Server.housemates.remove(home.id, ann_id)) fails e and e.kind is :invalid
+  })
+}
+
+test "someone who is removed can't come back by the old link" {
+  play(() => {
+    home = Household.full()
+    removal = Server.housemates.remove(home.id, home.seen_by(home.ann).housemates[1].id)
+    home.ann.send(removal)
+    expect home.ann.send(removal) fails e and e.message == "They've already left the house."
+    expect home.bo.send(Server.housemates.join(home.code)) fails e
+      and e.message.contains("no longer works")
+    expect home.bo.send(Server.housemates.invitation(home.code)) fails e and e.kind is :not_found
+    _ = home.bo.send(Server.housemates.join(code_of(home.ann, home.id)))
+    expect home.names() == ["Ann", "Cy", "Bo"]
+  })
+}
+
+test "only the host sees the link, replaces it or removes someone" {
+  play(() => {
+    home = Household.full()
+    shown = home.seen_by(home.bo)
+    expect shown.invitation_code is none and not shown.may_manage and shown.may_leave
+    call = each(
+      Server.housemates.replace_link(home.id),
+      Server.housemates.remove(home.id, shown.housemates[2].id),
+    )
+    expect home.bo.send(call) fails e and e.message == "Only the host can do that."
+  })
+}
