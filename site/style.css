@@ -27,6 +27,14 @@ h1 { font-size: 2rem }
 h2 { font-size: 1.35rem; font-family: var(--font-heading) }
 h1, h2, h3 { overflow-wrap: anywhere }
 .one-column { width: 100%; max-width: 44rem; margin-inline: auto }
+.centered { text-align: center; justify-items: center }
+.side-by-side {
+  display: grid;
+  grid-template-columns: repeat(auto-fit, minmax(min(18rem, 100%), 24rem));
+  gap: 2rem 4rem;
+  align-items: center;
+  justify-content: center;
+}
 
 .sign-in { width: 100%; max-width: 24rem; margin-inline: auto }
 .signed-out { visibility: hidden }

@@ -1,4 +1,5 @@
 // The house and the people that most scenes start from.
+import test_tabs { BrowserTab }
 import server/scenarios { TestClient }
 import ../share/terms { Details, Room, Terms }
 import ./account { joined }
@@ -42,3 +43,5 @@ pub fn Household.seen_by(self, person: TestClient) -> HouseView {
 }
 
 pub fn Household.names(self) -> List<Text> { @seen_by(@ann).housemates.map(person => person.name) }
+
+pub fn Household.open(self, person: TestClient) -> BrowserTab { person.open_tab("/houses/{@id}") }

@@ -1,6 +1,7 @@
 import tasks
-import server/scenarios { anonymous }
-import ./account { joined }
+import test_tabs { css, open_tab }
+import server/scenarios { anonymous, becomes_true }
+import ./account { join_by_form, joined }
 import ./household { Household, code_of }
 import ./main { play }
 import ./houses
@@ -71,5 +72,60 @@ test "only the host sees the link, replaces it or removes someone" {
       Server.housemates.remove(home.id, shown.housemates[2].id),
     )
     expect home.bo.send(call) fails e and e.message == "Only the host can do that."
+  })
+}
+
+// ## Through the page
+
+test "a newcomer follows the host's link, makes an account and joins" with test_tabs {
+  play(() => {
+    home = Household.without_cy()
+    host = home.open(home.ann)
+    expect host.texts(css(".housemates .name")) == ["Ann (you)", "Bo", "Not joined yet"]
+    host.click("Copy link")
+    expect host.copied() is some(link)
+      and link.starts_with("http")
+      and link.ends_with("/join/{home.code}")
+
+    guest = open_tab("/join/{home.code}")
+    expect guest.is_visible("Ann has invited you to Elm Street")
+    expect guest.texts(css(".floor")) == ["Attic", "Garden", "Box"]
+    join_by_form(guest, "Di")
+    guest.click("Join the house")
+    expect guest.texts(css(".housemates .name")) == ["Ann (host)", "Bo", "Di (you)"]
+    expect not guest.is_visible("Remove Bo")
+    expect becomes_true(2s, () => host.is_visible("Remove Di") and not host.is_visible("Copy link"))
+
+    guest.visit("/join/{home.code}")
+    guest.click("Open the house")
+    expect guest.address() == "/houses/{home.id}"
+  })
+}
+
+test "one housemate leaves, and another is removed while they watch" with test_tabs {
+  play(() => {
+    home = Household.full()
+    (ann, bo, cy) = (home.open(home.ann), home.open(home.bo), home.open(home.cy))
+    ann.click("Remove Cy")
+    ann.click("Remove")
+    expect becomes_true(
+      5s,
+      () => cy.is_visible("You aren't in that house, or it has been deleted."),
+    )
+    bo.click("Leave house")
+    bo.click("Leave")
+    expect bo.address() == "/" and home.names() == ["Ann"]
+  })
+}
+
+test "a link that has been replaced says so" with test_tabs {
+  play(() => {
+    home = Household.without_cy()
+    (ann, cy) = (home.open(home.ann), home.cy.open_tab("/join/{home.code}"))
+    ann.click("Replace link")
+    ann.click("Replace")
+    expect ann.value("Invitation link").ends_with(code_of(home.ann, home.id))
+    cy.click("Join the house")
+    expect cy.has_text(css("body"), "That link no longer works. Ask your host for a new one.")
   })
 }

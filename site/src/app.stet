@@ -7,6 +7,7 @@ import ./account_screen
 import ./home_screen
 import ./house_form
 import ./house_screen
+import ./invitation_screen
 import ./reset_screens
 import ./sign_in { SignInForm }
 

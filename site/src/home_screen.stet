@@ -1,7 +1,7 @@
 // The houses that someone is in.
 import icons { Icon }
 import ../../src/houses { HouseView }
-import ./amounts { money }
+import ./amounts { rent_and_rooms }
 import ./layout { MemberLayout }
 
 view HomeScreen() at "/" in MemberLayout {
@@ -25,7 +25,7 @@ view HouseCard(house: HouseView) {
   <li class="card stack">
     <hgroup>
       <h2><a href="/houses/{house.id}">{house.details.name}</a></h2>
-      <p>"{money(@terms.total.units, @terms.currency)} for {@terms.rooms.size} bedrooms"</p>
+      <p>{rent_and_rooms(@terms)}</p>
     </hgroup>
   </li>
 }

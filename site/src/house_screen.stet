@@ -1,17 +1,54 @@
 // One house, as one of its housemates sees it.
-import ../../src/houses
-import ./amounts { money }
+import router
+import widgets/dialog
+import ../../src/housemates
+import ../../src/houses { HouseView }
+import ./amounts { rent_and_rooms }
+import ./house_drawing { HouseDrawing }
+import ./housemates_card { HousematesCard, InvitationCard }
 import ./layout { MemberLayout }
 
 view HouseScreen(id: Text) at "/houses/{id}" in MemberLayout {
   live house = await Server.houses.one(id)
-  live terms = @house.details.terms
 
   <title>{@house.details.name}</title>
   <header>
     <hgroup>
       <h1>{@house.details.name}</h1>
-      <p>"{money(@terms.total.units, @terms.currency)} for {@terms.rooms.size} bedrooms"</p>
+      <p>{rent_and_rooms(@house.details.terms)}</p>
     </hgroup>
+    if @house.may_leave { <LeaveButton house={@house}/> }
   </header>
+  <OpenHouse house={@house}/>
+}
+
+view OpenHouse(house: HouseView) {
+  live has_free_place = house.housemates.size < house.details.terms.rooms.size
+
+  <div class="open-house">
+    <HouseDrawing terms={house.details.terms} caption="The bedrooms"/>
+    <div class="stack">
+      if @has_free_place and house.invitation_code is some(code) {
+        <InvitationCard house_id={house.id} code={code}/>
+      }
+      <HousematesCard house={house}/>
+    </div>
+  </div>
+}
+
+view LeaveButton(house: HouseView) {
+  fn leave() {
+    detail = "Any figures of yours are deleted, and you'll need a link to come back."
+    if await dialog.confirm(
+      "Leave {house.details.name}?",
+      detail: detail,
+      accept: "Leave",
+      is_destructive: true,
+    ) {
+      await Server.housemates.leave(house.id)
+      router.replace("/")
+    }
+  }
+
+  <button class="ghost" on.click={await leave()}>"Leave house"</button>
 }

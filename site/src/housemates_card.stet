@@ -1,0 +1,83 @@
+// Who is in a house, and the link that brings in the rest.
+import avatar { Avatar }
+import browser { window }
+import icons { Icon }
+import widgets/dialog
+import widgets/toasts
+import ../../src/housemates
+import ../../src/houses { Housemate, HouseView }
+
+pub view HousematesCard(house: HouseView) {
+  <section class="card stack">
+    <h2>"Housemates"</h2>
+    <ul class="list housemates">
+      for person in house.housemates { <HousemateRow house={house} person={person}/> }
+      for _ in house.housemates.size..house.details.terms.rooms.size {
+        <li class="muted">
+          <span class="avatar vacant"></span><div class="name">"Not joined yet"</div>
+        </li>
+      }
+    </ul>
+  </section>
+}
+
+view HousemateRow(house: HouseView, person: Housemate) {
+  fn remove() {
+    detail = "Any figures of theirs are deleted, and the invitation link is replaced."
+    if await dialog.confirm(
+      "Remove {person.name}?",
+      detail: detail,
+      accept: "Remove",
+      is_destructive: true,
+    ) {
+      await Server.housemates.remove(house.id, person.id)
+    }
+  }
+
+  <li>
+    <Avatar name={person.name}/>
+    <div>
+      <span class="name">
+        {person.name}
+        if person.is_you { " (you)" } else if person.is_host { " (host)" }
+      </span>
+    </div>
+    if house.may_manage and not person.is_host {
+      <button class="ghost icon" aria-label="Remove {person.name}" on.click={await remove()}>
+        <Icon name={icons.x}/>
+      </button>
+    }
+  </li>
+}
+
+pub view InvitationCard(house_id: Str, code: Str) {
+  var origin = window.origin
+  live link: Text = "{@origin}/join/{code}"
+
+  fn copy_link() {
+    if await Clipboard.write(@link) {
+      toasts.show("Link copied", kind: :success)
+    } else {
+      toasts.show("The link couldn't be copied. Select it and copy it by hand.", kind: :error)
+    }
+  }
+
+  fn replace_link() {
+    detail = "The old one stops working. Everyone who has joined stays."
+    if await dialog.confirm("Replace the link?", detail: detail, accept: "Replace") {
+      await Server.housemates.replace_link(house_id)
+    }
+  }
+
+  <section class="card stack">
+    <hgroup>
+      <h2>"Invite the others"</h2>
+      <p>"Send this link to your housemates only. Anyone who has it can take a place."</p>
+    </hgroup>
+    <input aria-label="Invitation link" readonly value={@link}/>
+    <div class="row">
+      <button on.click={await copy_link()}><Icon name={icons.link}/>"Copy link"</button>
+      <button class="ghost" on.click={await replace_link()}>"Replace link"</button>
+    </div>
+  </section>
+}
