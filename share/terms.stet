@@ -38,3 +38,8 @@ pub type Rooms = List<Room> where min_rooms <= it.size <= max_rooms, "List 2 to 
 pub data Terms { total: Rent, currency: Currency = :usd, rooms: Rooms }
 
 pub data Details { name: HouseName, terms: Terms }
+
+// Whether there's a figure for each room, and they add up to the total.
+pub fn Terms.is_divided_by(self, figures: [Cents]) -> Bool {
+  figures.size == @rooms.size and figures.sum() == @total.units
+}

@@ -1,6 +1,8 @@
 // Who may see and do what. Queries and mutations get their rows from these functions, and don't
 // test the user themselves.
 import calls
+import server/private_rows
+import ../share/terms { Cents }
 import ./state { House, State }
 
 // The houses that someone is in, newest first.
@@ -8,7 +10,7 @@ pub fn own_house_ids(db: State, user_id: Str) -> List<Text> {
   db.houses.all_with_key(it => it.housemate, user_id).reversed().keys()
 }
 
-pub type Action = see | leave | manage
+pub type Action = see | answer | leave | manage
 
 // Returns why a housemate may not do something, or none if they may. The first match wins.
 table refusal(action: Action, is_host: Bool) -> Str? {
@@ -49,4 +51,13 @@ pub fn invited_house(db: State, user_id: Str, code: Str) -> (Text, House) {
   }
 
   (id, saved)
+}
+
+// ## Figures
+
+pub fn own_figures(db: State, user_id: Str, house_id: Str) -> List<Cents>? {
+  claim if result is not none { db.answers.get((house_id, user_id))?.owner == user_id }
+
+  sealed = try db.answers.get((house_id, user_id))
+  sealed.read(private_rows.read_as(user_id))?.figures
 }

@@ -1,7 +1,10 @@
+import calls { Seen }
 import server/access_test { Customer }
-import server/scenarios
+import server/scenarios { anonymous }
+import server/two_worlds
 import ./account { joined }
-import ./household { code_of, elm_street }
+import ./figures
+import ./household { Household, code_of, elm_street }
 import ./main { play }
 import ./houses
 import ./housemates
@@ -33,10 +36,26 @@ fn set_up_house(name: Str) -> Customer {
   id = host.send(Server.houses.create(details))
   (housemate, leaver) = (joined("mate-{name}"), joined("left-{name}"))
   for person in [housemate, leaver] { _ = person.send(Server.housemates.join(code_of(host, id))) }
+  host.send(Server.figures.seal(id, Seen.of(details.terms), [150_000, 90_000, 60_000]))
   leaver_id = host.send(Server.houses.one(id)).housemates[2].id
   Customer {
     people: [host, housemate],
     leavers: [(leaver, host.new_call(Server.housemates.remove(id, leaver_id)))],
     refused: [(signed_out, "/_calls/account/my_name")],
   }
+}
+
+// This plays a scene twice, changing only Bo's figures, and fails if any route then sends one of
+// the others something different.
+test "nobody can tell what Bo's figures are before the reveal, not even the host" with scenarios {
+  set_time_limit(5m)
+  two_worlds.run(play, worlds => {
+    home = Household.full()
+    _ = worlds.secretly_either(
+      owner: home.bo,
+      outsiders: [home.ann, home.cy, joined("Mal"), anonymous()],
+      () => home.bo.post_call(home.sealing([1150, 1000, 850])),
+      () => home.bo.post_call(home.sealing([0, 1, 2999])),
+    )
+  })
 }

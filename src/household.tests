@@ -1,8 +1,10 @@
 // The house and the people that most scenes start from.
+import calls { ExportCall, Seen }
 import test_tabs { BrowserTab }
 import server/scenarios { TestClient }
-import ../share/terms { Details, Room, Terms }
+import ../share/terms { Cents, Details, Room, Terms }
 import ./account { joined }
+import ./figures
 import ./housemates
 import ./houses { HouseView }
 
@@ -45,3 +47,17 @@ pub fn Household.seen_by(self, person: TestClient) -> HouseView {
 pub fn Household.names(self) -> List<Text> { @seen_by(@ann).housemates.map(person => person.name) }
 
 pub fn Household.open(self, person: TestClient) -> BrowserTab { person.open_tab("/houses/{@id}") }
+
+// The call that seals these figures, which are in dollars.
+pub fn Household.sealing(self, dollars: [Int]) -> ExportCall<()> {
+  Server.figures.seal(@id, Seen.of(elm_street().terms), dollars.map(amount => Cents(amount * 100)))
+}
+
+// Ann does best in Garden, Bo in Box and Cy in Attic. That's worth 3,450, so each gets 150 off.
+pub const anns_figures = [1100, 1200, 700]
+pub const bos_figures = [1150, 1000, 850]
+pub const cys_figures = [1400, 1000, 600]
+
+pub fn Household.who_has_answered(self) -> List<Text> {
+  @seen_by(@ann).housemates.filter(person => person.has_answered).map(person => person.name)
+}

@@ -50,6 +50,7 @@ export mutation remove(edit db: State, edit tx: Tx, id: Text, user_id: Text) {
 }
 
 fn save_without(edit db: State, id: Str, house: House, user_id: Str) {
+  db.answers.remove((id, user_id))
   db.houses.put(id, House {
     ..house,
     housemates: house.housemates.filter(other => other != user_id),

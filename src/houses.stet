@@ -2,12 +2,12 @@
 import calls
 import unicode
 import server/backend { Tx, User }
-import ../share/terms { Details, Room }
+import ../share/terms { Cents, Details, Room }
 import ./access
 import ./account
 import ./state { House, State }
 
-pub data Housemate { key id: Text, name: Text, is_host: Bool, is_you: Bool }
+pub data Housemate { key id: Text, name: Text, is_host: Bool, is_you: Bool, has_answered: Bool }
 
 // All that one housemate may see of a house.
 pub data HouseView {
@@ -17,6 +17,7 @@ pub data HouseView {
   may_manage: Bool,
   may_leave: Bool,
   invitation_code: Text?,
+  own_figures: List<Cents>?,
 }
 
 export query mine(user: User, db: State) -> List<HouseView> {
@@ -37,11 +38,13 @@ export query one(user: User, db: State, id: Text) -> HouseView {
         name: names[position],
         is_host: user_id == house.host_id(),
         is_you: user_id == user.id,
+        has_answered: db.has_answered(id, user_id),
       }
     }),
     may_manage,
     may_leave: access.may(house, user.id, :leave),
     invitation_code: if may_manage { house.invitation_code } else { none },
+    own_figures: access.own_figures(db, user.id, id),
   }
 }
 

@@ -1,9 +1,10 @@
 // What the server saves, and the rules that every change has to follow. Rows are held in memory,
 // and each change is synced to a log on disk before the reply is sent.
 import server/members
+import server/private_rows { Private }
 import server/saved_state
 import server/store
-import ../share/terms { Details }
+import ../share/terms { Cents, Details }
 import ./rules
 
 pub type UserName = Text
@@ -25,13 +26,23 @@ pub HouseIndexes is store.Indexes<Text, House> {
   }
 }
 
+// What each room is worth to one housemate.
+pub data Answer { figures: List<Cents> }
+
 pub type State {
   // By user id. Housemates see these, and never each other's email addresses.
   pub names: store.Table<Text, UserName> = store.Table(),
   pub houses: store.Table<Text, House, store.InMemory, HouseIndexes> = store.Table(),
+
+  // By house id and user id.
+  pub answers: store.Table<(Text, Text), Private<Answer>> = store.Table(),
 }
 
 pub State is store.Tables
+
+pub fn State.has_answered(self, house_id: Str, user_id: Str) -> Bool {
+  @answers.has((house_id, user_id))
+}
 
 pub const database = saved_state.Database<State>.new()
 
@@ -47,7 +58,7 @@ pub State is saved_state.Stored {
   // This runs after every change, whichever mutation made it. If a rule is broken, nothing is
   // saved.
   fn rules(before: State, after: State, edit tx: saved_state.Tx) {
-    State { names, houses: _ } = after
+    State { names, houses: _, answers: _ } = after
 
     only_own_name = names.all_changes(before.names, (user_id, _, _) => user_id == tx.user_id)
     tx.guard_rule("nobody can set someone else's name", only_own_name)
@@ -63,5 +74,22 @@ pub State is saved_state.Stored {
       rules.people_join_by_themselves(before, after, tx.user_id),
     )
     proved require kept_joining
+
+    kept_own_figures = tx.keeps_rule(
+      "only you can give your figures",
+      rules.only_own_figures(before, after, tx.user_id),
+    )
+    proved require kept_own_figures
+
+    tx.guard_rule(
+      "figures are a housemate's, and add up to the total",
+      rules.figures_divide_the_total(before, after),
+    )
+
+    kept_fresh = tx.keeps_rule(
+      "figures go when their terms or their owner do",
+      rules.no_stale_figures(before, after),
+    )
+    proved require kept_fresh
   }
 }

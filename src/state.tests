@@ -6,11 +6,16 @@ fn house_of(housemates: List<Text>) -> House {
   House { details: elm_street(), housemates, invitation_code: "{housemates[0]}'s code" }
 }
 
-// Ann hosts a house of three rooms, which Bo has joined.
+// Ann hosts a house of three rooms, which Bo has joined. Only Ann has answered.
 fn sample_state() -> State {
   var sample = State {}
   sample.houses.insert("elm", house_of(["ann", "bo"]))
+  force_answer(edit sample, "ann", [300_000, 0, 0])
   sample
+}
+
+fn force_answer(edit db: State, user_id: Str, figures: List<Cents>) {
+  db.answers.put(("elm", user_id), Private(user_id, Answer { figures }))
 }
 
 fn edit_house(edit db: State, change: fn(edit House)) {
@@ -50,4 +55,25 @@ test "nobody is put in a house by someone else" {
   expect broken_rule("cy", db => db.houses.put("elm", with_cy)) is none
   expect broken_rule("ann", db => db.houses.put("elm", with_cy))
     == "nobody is put in a house by someone else"
+}
+
+test "only you can give your figures" {
+  rule = "only you can give your figures"
+  expect broken_rule("bo", db => force_answer(edit db, "bo", [0, 0, 300_000])) is none
+  expect broken_rule("ann", db => force_answer(edit db, "bo", [0, 0, 300_000])) == rule
+  expect broken_rule("bo", db => db.answers.remove(("elm", "ann"))) == rule
+}
+
+test "figures are a housemate's, and add up to the total" {
+  rule = "figures are a housemate's, and add up to the total"
+  expect broken_rule("bo", db => force_answer(edit db, "bo", [0, 1, 300_000])) == rule
+  expect broken_rule("bo", db => force_answer(edit db, "bo", [0, 300_000])) == rule
+  expect broken_rule("cy", db => force_answer(edit db, "cy", [0, 0, 300_000])) == rule
+}
+
+test "figures go when their terms or their owner do" {
+  rule = "figures go when their terms or their owner do"
+  expect broken_rule("ann", db => edit_house(edit db, it => { it.details.name = "Oak" })) is none
+  expect broken_rule("ann", db => edit_house(edit db, it => { it.details.terms.total = 9 })) == rule
+  expect broken_rule("ann", db => db.houses.remove("elm")) == rule
 }

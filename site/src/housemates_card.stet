@@ -51,8 +51,11 @@ view HousemateRow(house: HouseView, person: Housemate) {
 }
 
 pub view InvitationCard(house_id: Str, code: Str) {
-  var origin = window.origin
+  var origin = ""
   live link: Text = "{@origin}/join/{code}"
+
+  // Only the browser knows this, and the server may be the first to draw the view.
+  task find_origin { @origin = window.origin }
 
   fn copy_link() {
     if await Clipboard.write(@link) {

@@ -1,0 +1,31 @@
+// Giving one's figures, and taking them back.
+import calls { Seen }
+import server/backend { Tx }
+import server/private_rows { Private }
+import ../share/terms { Cents, Terms }
+import ./access
+import ./state { Answer, State }
+
+const terms_changed = "The host has changed the rent or the rooms. Look again before you answer."
+
+// `seen` is the rent and the rooms that the figures were meant for. They replace any earlier ones.
+export mutation seal(
+  edit db: State,
+  edit tx: Tx,
+  id: Text,
+  seen: Seen<Terms>,
+  figures: List<Cents>,
+) {
+  house = access.house(db, tx.user_id, id, :answer)
+  seen.check_unchanged(house.details.terms, message: terms_changed)
+  if not house.details.terms.is_divided_by(figures) {
+    fail calls.invalid("Give a figure for each room, so that they add up to the total rent.")
+  }
+
+  db.answers.put((id, tx.user_id), Private(tx.user_id, Answer { figures }))
+}
+
+export mutation take_back(edit db: State, edit tx: Tx, id: Text) {
+  _ = access.house(db, tx.user_id, id, :answer)
+  db.answers.remove((id, tx.user_id))
+}
