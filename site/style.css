@@ -22,7 +22,7 @@
 .swatch { display: inline-block; flex: none; width: .75rem; height: .75rem; border-radius: 3px; background: var(--room) }
 
 @media screen { body, .shell { background: var(--plaster) } }
-main.flow { max-width: 68rem }
+.brand { margin-inline: 0 auto }
 h1 { font-size: 2rem }
 h2 { font-size: 1.35rem; font-family: var(--font-heading) }
 h1, h2, h3 { overflow-wrap: anywhere }
@@ -34,9 +34,11 @@ h1, h2, h3 { overflow-wrap: anywhere }
   gap: 2rem 4rem;
   align-items: center;
   justify-content: center;
+  padding-top: 1.5rem;
 }
 
 .sign-in { width: 100%; max-width: 24rem; margin-inline: auto }
+.sign-in :is(button, .button) { width: 100% }
 .signed-out { visibility: hidden }
 .sign-in-again { width: 26rem; border: 0; background: none; box-shadow: none }
 .sign-in-again[open] { display: grid; gap: 1rem }

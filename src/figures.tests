@@ -1,4 +1,5 @@
-import server/scenarios
+import test_tabs { css }
+import server/scenarios { becomes_true }
 import ./household { Household, anns_figures, bos_figures, cys_figures }
 import ./housemates
 import ./main { play }
@@ -43,5 +44,56 @@ test "someone who leaves loses their figures, and can't give more" {
     expect home.cy.send(home.sealing(cys_figures)) fails e and e.kind is :not_found
     _ = home.cy.send(Server.housemates.join(home.code))
     expect home.who_has_answered() == ["Ann"]
+  })
+}
+
+// ## Through the page
+
+test "blank rooms share what's left, and what's drawn is what's sealed" with test_tabs {
+  play(() => {
+    home = Household.without_cy()
+    (ann, bo) = (home.open(home.ann), home.open(home.bo))
+    expect bo.texts(css(".floor .amount")) == ["$1,000", "$1,000", "$1,000"]
+    bo.type("Slider for Attic", "140000")
+    expect bo.value("Your figure for Attic") == "1400"
+    expect bo.texts(css(".floor .amount")) == ["$1,400", "$800", "$800"]
+    bo.type("Your figure for Box", "649.5")
+    expect bo.texts(css(".floor .amount")) == ["$1,400", "$950.50", "$649.50"]
+    expect bo.attribute("Your figure for Garden", "placeholder") == "950.50"
+    bo.click("Seal my figures")
+
+    expect home.seen_by(home.bo).own_figures == some([140_000, 95_050, 64_950])
+    expect bo.has_text(css(".sealed"), "Waiting for Ann and 1 more to join.")
+    expect not bo.screen().contains("1,400")
+    bo.click("Show them")
+    expect bo.texts(css(".floor .amount")) == ["$1,400", "$950.50", "$649.50"]
+    expect becomes_true(
+      2s,
+      () => ann.texts(css(".housemates small")) == ["Still thinking", "Sealed"],
+    )
+  })
+}
+
+test "figures that miss the total can't be sealed until they're mended" with test_tabs {
+  play(() => {
+    home = Household.full()
+    home.ann.send(home.sealing([1000, 1000, 1000]))
+    tab = home.open(home.ann)
+    tab.click("Change them")
+    mistakes = [
+      ("999.99", "$0.01 still to place"),
+      ("-5", "Write each figure as an amount, such as 850 or 850.50"),
+      ("2000", "$1,000 over the total"),
+    ]
+    for (typed, message) in mistakes {
+      tab.type("Your figure for Attic", typed)
+      expect tab.is_visible(message) and tab.is_disabled("Seal my figures")
+    }
+
+    tab.click("Scale to fit")
+    tab.click("Seal my figures")
+    expect home.seen_by(home.ann).own_figures == some([150_000, 75_000, 75_000])
+    tab.click("Take them back")
+    expect tab.value("Your figure for Attic") == "" and home.who_has_answered().is_empty()
   })
 }

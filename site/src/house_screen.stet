@@ -4,7 +4,7 @@ import widgets/dialog
 import ../../src/housemates
 import ../../src/houses { HouseView }
 import ./amounts { rent_and_rooms }
-import ./house_drawing { HouseDrawing }
+import ./figures_card { FiguresCard }
 import ./housemates_card { HousematesCard, InvitationCard }
 import ./layout { MemberLayout }
 
@@ -26,7 +26,7 @@ view OpenHouse(house: HouseView) {
   live has_free_place = house.housemates.size < house.details.terms.rooms.size
 
   <div class="open-house">
-    <HouseDrawing terms={house.details.terms} caption="The bedrooms"/>
+    <FiguresCard house={house}/>
     <div class="stack">
       if @has_free_place and house.invitation_code is some(code) {
         <InvitationCard house_id={house.id} code={code}/>

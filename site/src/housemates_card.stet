@@ -41,6 +41,13 @@ view HousemateRow(house: HouseView, person: Housemate) {
         {person.name}
         if person.is_you { " (you)" } else if person.is_host { " (host)" }
       </span>
+      <small>
+        if person.has_answered {
+          <span class="status success">"Sealed"</span>
+        } else {
+          <span class="status">"Still thinking"</span>
+        }
+      </small>
     </div>
     if house.may_manage and not person.is_host {
       <button class="ghost icon" aria-label="Remove {person.name}" on.click={await remove()}>
