@@ -13,15 +13,18 @@ pub fn own_house_ids(db: State, user_id: Str) -> List<Text> {
 pub type Action = see | answer | leave | manage
 
 // Returns why a housemate may not do something, or none if they may. The first match wins.
-table refusal(action: Action, is_host: Bool) -> Str? {
-  :leave  | true  => "The host can't leave, but can delete the house."
-  :manage | false => "Only the host can do that."
-  _       | _     => none
+table refusal(action: Action, is_host: Bool, is_revealed: Bool) -> Str? {
+  :see    | _     | _    => none
+  _       | _     | true => "Everyone has answered and the figures have been revealed, so nothing can change now."
+  :leave  | true  | _    => "The host can't leave, but can delete the house."
+  :manage | false | _    => "Only the host can do that."
+  _       | _     | _    => none
 }
 
 // The page is sent these answers, so that it offers only what the server would allow.
-pub fn may(saved: House, user_id: Str, action: Action) -> Bool {
-  refusal(action, is_host: saved.host_id() == user_id) is none
+pub fn may(db: State, user_id: Str, id: Str, action: Action) -> Bool {
+  _ = house(db, user_id, id, action) catch _ { return false }
+  true
 }
 
 // Returns the house if the user may do `action` in it. A stranger is told the same whether or not
@@ -32,7 +35,8 @@ pub fn house(db: State, user_id: Str, id: Str, action: Action) -> House {
   }
 
   if db.houses.get(id) is some(saved) and saved.housemates.has(user_id) {
-    if refusal(action, is_host: saved.host_id() == user_id) is some(reason) {
+    if refusal(action, is_host: saved.host_id() == user_id, is_revealed: db.is_revealed(id))
+        is some(reason) {
       fail calls.forbidden(reason)
     }
 
@@ -46,7 +50,7 @@ pub fn house(db: State, user_id: Str, id: Str, action: Action) -> House {
 pub fn invited_house(db: State, user_id: Str, code: Str) -> (Text, House) {
   (id, saved) = db.houses.find(it => it.invitation_code, code)
     else fail calls.not_found("That link no longer works. Ask your host for a new one.")
-  if saved.is_full() and not saved.housemates.has(user_id) {
+  if (saved.is_full() or db.is_revealed(id)) and not saved.housemates.has(user_id) {
     fail calls.forbidden("That house is full. Every room has a housemate.")
   }
 
@@ -60,4 +64,14 @@ pub fn own_figures(db: State, user_id: Str, house_id: Str) -> List<Cents>? {
 
   sealed = try db.answers.get((house_id, user_id))
   sealed.read(private_rows.read_as(user_id))?.figures
+}
+
+// Everyone's figures, in the order that they joined. There are none until the last has answered.
+pub fn all_figures(db: State, house_id: Str) -> List<List<Cents>>? {
+  claim (result is not none) == db.has_every_answer(house_id)
+
+  if not db.has_every_answer(house_id) { return none }
+  (try db.houses.get(house_id)).housemates.map(user_id => {
+    own_figures(db, user_id, house_id) else panic("an answer is kept under its owner's id")
+  })
 }

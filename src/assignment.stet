@@ -59,6 +59,7 @@ fn rank(figures: [List<Cents>], rooms: [Int]) -> (Int, Int) {
 
 // Every way to give rooms to `people`, in dictionary order.
 fn all_assignments(people: Size, room_count: Size) -> List<List<Int>> {
+  claim terminates
   claim every rooms in result { is_assignment(rooms, people, room_count) }
   claim every rooms: List<Int> {
     if is_assignment(rooms, people, room_count) { result.has(rooms) }

@@ -1,10 +1,11 @@
-// Giving one's figures, and taking them back.
+// Giving one's figures, and taking them back. The last answer brings the reveal.
 import calls { Seen }
 import server/backend { Tx }
 import server/private_rows { Private }
 import ../share/terms { Cents, Terms }
 import ./access
-import ./state { Answer, State }
+import ./split { fair_split }
+import ./state { Answer, Outcome, State }
 
 const terms_changed = "The host has changed the rent or the rooms. Look again before you answer."
 
@@ -23,6 +24,10 @@ export mutation seal(
   }
 
   db.answers.put((id, tx.user_id), Private(tx.user_id, Answer { figures }))
+  if access.all_figures(db, id) is some(everyones) {
+    shares = fair_split(everyones, house.details.terms.total.units)
+    db.outcomes.insert(id, Outcome { figures: everyones, split: shares, revealed_at: tx.now })
+  }
 }
 
 export mutation take_back(edit db: State, edit tx: Tx, id: Text) {

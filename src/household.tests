@@ -61,3 +61,23 @@ pub const cys_figures = [1400, 1000, 600]
 pub fn Household.who_has_answered(self) -> List<Text> {
   @seen_by(@ann).housemates.filter(person => person.has_answered).map(person => person.name)
 }
+
+// Everyone has joined, and only Cy hasn't answered.
+pub fn Household.awaiting_cy() -> Household {
+  home = Household.full()
+  home.ann.send(home.sealing(anns_figures))
+  home.bo.send(home.sealing(bos_figures))
+  home
+}
+
+pub fn Household.revealed() -> Household {
+  home = Household.awaiting_cy()
+  home.cy.send(home.sealing(cys_figures))
+  home
+}
+
+// Each housemate's room and rent, as `person` is shown them.
+pub fn Household.rooms_and_rents(self, person: TestClient) -> List<(Int, Int)> {
+  outcome = @seen_by(person).outcome else return []
+  outcome.shares.map(share => (share.room, share.rent))
+}

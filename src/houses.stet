@@ -5,9 +5,13 @@ import server/backend { Tx, User }
 import ../share/terms { Cents, Details, Room }
 import ./access
 import ./account
-import ./state { House, State }
+import ./state { House, Outcome, State }
 
 pub data Housemate { key id: Text, name: Text, is_host: Bool, is_you: Bool, has_answered: Bool }
+
+// One housemate's part of the result. `room` is a position in the house's list of rooms.
+pub data Share { person: Housemate, figures: List<Cents>, room: Int, rent: Int }
+pub data OutcomeView { shares: List<Share>, revealed_at: Moment }
 
 // All that one housemate may see of a house.
 pub data HouseView {
@@ -18,6 +22,7 @@ pub data HouseView {
   may_leave: Bool,
   invitation_code: Text?,
   own_figures: List<Cents>?,
+  outcome: OutcomeView?,
 }
 
 export query mine(user: User, db: State) -> List<HouseView> {
@@ -26,26 +31,43 @@ export query mine(user: User, db: State) -> List<HouseView> {
 
 export query one(user: User, db: State, id: Text) -> HouseView {
   house = access.house(db, user.id, id, :see)
-  names = numbered(house.housemates.map(user_id => account.name_of(db, user_id)))
-  may_manage = access.may(house, user.id, :manage)
+  housemates = housemates_of(db, user, id, house)
+  may_manage = access.may(db, user.id, id, :manage)
   HouseView {
     id,
     details: house.details,
-    housemates: List.filled_by(names.size, position => {
-      user_id = house.housemates[position]
-      Housemate {
-        id: user_id,
-        name: names[position],
-        is_host: user_id == house.host_id(),
-        is_you: user_id == user.id,
-        has_answered: db.has_answered(id, user_id),
-      }
-    }),
+    housemates,
     may_manage,
-    may_leave: access.may(house, user.id, :leave),
+    may_leave: access.may(db, user.id, id, :leave),
     invitation_code: if may_manage { house.invitation_code } else { none },
     own_figures: access.own_figures(db, user.id, id),
+    outcome: db.outcomes.get(id).map(outcome => describe(outcome, housemates)),
   }
+}
+
+fn housemates_of(db: State, user: User, id: Str, house: House) -> List<Housemate> {
+  names = numbered(house.housemates.map(user_id => account.name_of(db, user_id)))
+  List.filled_by(names.size, position => {
+    user_id = house.housemates[position]
+    Housemate {
+      id: user_id,
+      name: names[position],
+      is_host: user_id == house.host_id(),
+      is_you: user_id == user.id,
+      has_answered: db.has_answered(id, user_id),
+    }
+  })
+}
+
+fn describe(outcome: Outcome, housemates: [Housemate]) -> OutcomeView {
+  shares = List.filled_by(housemates.size, position => Share {
+    person: housemates[position],
+    figures: outcome.figures[position],
+    room: outcome.split.rooms[position],
+    rent: outcome.split.rents[position],
+  })
+
+  OutcomeView { shares, revealed_at: outcome.revealed_at }
 }
 
 // Tells apart housemates who have the same name.

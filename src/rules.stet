@@ -1,7 +1,8 @@
 // The tests behind `State.rules`. Each compares the saved data before and after one change, which
 // `user_id` made, and looks only at the rows that differ.
 import ./access
-import ./state { House, State }
+import ./split { fair_split }
+import ./state { House, Outcome, State }
 
 pub fn only_host_manages(before: State, after: State, user_id: Str) -> Bool {
   after.houses.all_changes(
@@ -57,5 +58,49 @@ pub fn no_stale_figures(before: State, after: State) -> Bool {
           and now.details.terms == was.details.terms
           and now.housemates.has(user_id))
     })
+  })
+}
+
+pub fn revealed_with_the_last_answer(before: State, after: State) -> Bool {
+  is_not_early =
+    after.outcomes.all_changes(before.outcomes, (id, _, _) => after.has_every_answer(id))
+  is_not_late = after.answers.all_changes(before.answers, (key, _, new_answer) => {
+    new_answer is none or after.is_revealed(key.0) or not after.has_every_answer(key.0)
+  })
+
+  is_not_early and is_not_late
+}
+
+pub fn reveal_is_final(before: State, after: State) -> Bool {
+  after.outcomes.all_old_rows(before.outcomes, _ => false)
+    and after.answers.all_changes(before.answers, (key, _, _) => not before.is_revealed(key.0))
+    and after.houses.all_changes(
+      before.houses,
+      (id, old_house, _) => old_house is none or not before.is_revealed(id),
+    )
+}
+
+pub fn rents_are_fair(before: State, after: State) -> Bool {
+  after.outcomes.all_changes(before.outcomes, (id, _, new_outcome) => {
+    outcome = new_outcome else return true
+    house = after.houses.get(id) else return false
+    outcome.split.rents.sum() == house.details.terms.total.units and nobody_overpays(outcome)
+  })
+}
+
+fn nobody_overpays(outcome: Outcome) -> Bool {
+  for person, rent in outcome.split.rents {
+    if rent > outcome.figures[person][outcome.split.rooms[person]] { return false }
+  }
+
+  true
+}
+
+pub fn outcome_follows_from_the_figures(before: State, after: State) -> Bool {
+  after.outcomes.all_changes(before.outcomes, (id, _, new_outcome) => {
+    outcome = new_outcome else return true
+    house = after.houses.get(id) else return false
+    access.all_figures(after, id) == outcome.figures
+      and outcome.split == fair_split(outcome.figures, house.details.terms.total.units)
   })
 }

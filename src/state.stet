@@ -6,6 +6,7 @@ import server/saved_state
 import server/store
 import ../share/terms { Cents, Details }
 import ./rules
+import ./split { Split }
 
 pub type UserName = Text
   where not it.is_blank() and it.char_count() <= 40, "Enter a name of up to 40 characters."
@@ -29,6 +30,9 @@ pub HouseIndexes is store.Indexes<Text, House> {
 // What each room is worth to one housemate.
 pub data Answer { figures: List<Cents> }
 
+// What the reveal shows. `figures` has each housemate's answer, in the order that they joined.
+pub data Outcome { figures: List<List<Cents>>, split: Split, revealed_at: Moment }
+
 pub type State {
   // By user id. Housemates see these, and never each other's email addresses.
   pub names: store.Table<Text, UserName> = store.Table(),
@@ -36,6 +40,7 @@ pub type State {
 
   // By house id and user id.
   pub answers: store.Table<(Text, Text), Private<Answer>> = store.Table(),
+  pub outcomes: store.Table<Text, Outcome> = store.Table(),  // by house id
 }
 
 pub State is store.Tables
@@ -43,6 +48,19 @@ pub State is store.Tables
 pub fn State.has_answered(self, house_id: Str, user_id: Str) -> Bool {
   @answers.has((house_id, user_id))
 }
+
+pub fn State.has_every_answer(self, house_id: Str) -> Bool {
+  // The rules and the code both call this, so only this claim would notice a mistake in it.
+  claim result
+    == (@houses.get(house_id) is some(it)
+      and it.housemates.size == it.details.terms.rooms.size
+      and every id in it.housemates { @answers.get((house_id, id)) is not none })
+
+  house = @houses.get(house_id) else return false
+  house.is_full() and house.housemates.all(user_id => @has_answered(house_id, user_id))
+}
+
+pub fn State.is_revealed(self, house_id: Str) -> Bool { @outcomes.has(house_id) }
 
 pub const database = saved_state.Database<State>.new()
 
@@ -58,10 +76,14 @@ pub State is saved_state.Stored {
   // This runs after every change, whichever mutation made it. If a rule is broken, nothing is
   // saved.
   fn rules(before: State, after: State, edit tx: saved_state.Tx) {
-    State { names, houses: _, answers: _ } = after
+    State { names, houses: _, answers: _, outcomes: _ } = after
 
     only_own_name = names.all_changes(before.names, (user_id, _, _) => user_id == tx.user_id)
     tx.guard_rule("nobody can set someone else's name", only_own_name)
+
+    kept_final =
+      tx.keeps_rule("nothing changes after the reveal", rules.reveal_is_final(before, after))
+    proved require kept_final
 
     kept_host = tx.keeps_rule(
       "only its host can manage a house",
@@ -91,5 +113,22 @@ pub State is saved_state.Stored {
       rules.no_stale_figures(before, after),
     )
     proved require kept_fresh
+
+    kept_timing = tx.keeps_rule(
+      "the reveal comes with the last answer",
+      rules.revealed_with_the_last_answer(before, after),
+    )
+    proved require kept_timing
+
+    kept_fair = tx.keeps_rule(
+      "the rents add up, and nobody pays more than they said",
+      rules.rents_are_fair(before, after),
+    )
+    proved require kept_fair
+
+    tx.guard_rule(
+      "the result is made from the sealed figures",
+      rules.outcome_follows_from_the_figures(before, after),
+    )
   }
 }

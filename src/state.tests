@@ -26,7 +26,10 @@ fn edit_house(edit db: State, change: fn(edit House)) {
 
 // Returns the name of the rule that stops `user_id` from making this edit, if any does.
 fn broken_rule(user_id: Str, make_edit: fn(edit State)) -> Text? {
-  before = sample_state()
+  broken_rule_from(sample_state(), user_id, make_edit)
+}
+
+fn broken_rule_from(before: State, user_id: Str, make_edit: fn(edit State)) -> Text? {
   var after = copy before, tx = saved_state.fake_tx(user_id, Moment.epoch())
   make_edit(edit after)
   saved_state.run_rules(before, after, edit tx)
@@ -76,4 +79,66 @@ test "figures go when their terms or their owner do" {
   expect broken_rule("ann", db => edit_house(edit db, it => { it.details.name = "Oak" })) is none
   expect broken_rule("ann", db => edit_house(edit db, it => { it.details.terms.total = 9 })) == rule
   expect broken_rule("ann", db => db.houses.remove("elm")) == rule
+}
+
+// ## The reveal
+
+// Cy has joined too, and is the only one who hasn't answered.
+fn awaiting_cy() -> State {
+  var db = sample_state()
+  db.houses.put("elm", house_of(["ann", "bo", "cy"]))
+  force_answer(edit db, "bo", [0, 300_000, 0])
+  db
+}
+
+// Saves Cy's answer and the right outcome, after `tamper` has had its way with that.
+fn finish(edit db: State, tamper: fn(edit Outcome)) {
+  force_answer(edit db, "cy", [0, 0, 300_000])
+  var outcome = Outcome {
+    figures: [[300_000, 0, 0], [0, 300_000, 0], [0, 0, 300_000]],
+    split: Split { rooms: [0, 1, 2], rents: [100_000, 100_000, 100_000] },
+    revealed_at: Moment.epoch(),
+  }
+
+  tamper(edit outcome)
+  db.outcomes.put("elm", outcome)
+}
+
+fn rule_against(tamper: fn(edit Outcome)) -> Text? {
+  broken_rule_from(awaiting_cy(), "cy", db => finish(edit db, tamper))
+}
+
+test "the reveal comes with the last answer" {
+  rule = "the reveal comes with the last answer"
+  expect rule_against(_ => {}) is none
+  expect broken_rule_from(awaiting_cy(), "cy", db => force_answer(edit db, "cy", [0, 0, 300_000]))
+    == rule
+  too_early = broken_rule_from(awaiting_cy(), "ann", db => {
+    finish(edit db, _ => {})
+    db.answers.remove(("elm", "cy"))
+  })
+
+  expect too_early == rule
+}
+
+test "the result is made from the sealed figures" {
+  rule = "the result is made from the sealed figures"
+  expect rule_against(it => { it.figures[0] = [299_999, 1, 0] }) == rule
+  expect rule_against(it => { it.split.rents = [50_000, 100_000, 150_000] }) == rule
+}
+
+test "the rents add up, and nobody pays more than they said" {
+  rule = "the rents add up, and nobody pays more than they said"
+  expect rule_against(it => { it.split.rents[0] += each(-1, 1) }) == rule
+  expect rule_against(it => { it.split.rents = [-1, 0, 300_001] }) == rule
+}
+
+test "nothing changes after the reveal" {
+  rule = "nothing changes after the reveal"
+  var done = awaiting_cy()
+  finish(edit done, _ => {})
+  expect broken_rule_from(done, "bo", db => force_answer(edit db, "bo", [1, 299_999, 0])) == rule
+  expect broken_rule_from(done, "ann", db => db.outcomes.remove("elm")) == rule
+  expect broken_rule_from(done, "ann", db => edit_house(edit db, it => { it.details.name = "Oak" }))
+    == rule
 }

@@ -23,6 +23,7 @@ pub view FiguresForm(terms: Terms, sealed: List<Cents>?, on.seal: List<Cents>, o
     <div class="beside-drawing">
       <div class="stack rooms">
         for position, room in terms.rooms {
+          // allow(old-index): the rooms never move, since the form starts over if they change.
           <RoomFigure
             terms={terms}
             position={position}
