@@ -45,3 +45,8 @@ h1, h2, h3 { overflow-wrap: anywhere }
 .sign-in-again > .row { order: -1 }
 .sign-in-again::backdrop { background: var(--background) }
 fieldset[name=code] { display: contents }
+
+/* The last row of the table of rents has the totals. */
+tr:has(.together) { --row-background: var(--plaster); font-weight: 600 }
+
+@media print { .screen-only { display: none } }

@@ -66,6 +66,8 @@ fn all_assignments(people: Size, room_count: Size) -> List<List<Int>> {
   }
 
   if people == 0 { return [[]] }
+
+  // allow(deep-input): it goes one level deeper for each person, and there are at most five.
   shorter = all_assignments(people - 1, room_count)
   var found = List<List<Int>>()
   for done, earlier in shorter {

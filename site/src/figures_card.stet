@@ -2,6 +2,7 @@
 import calls
 import icons { Icon }
 import locale
+import widgets/dialog
 import ../../share/terms { Cents }
 import ../../src/figures
 import ../../src/houses { HouseView }
@@ -15,6 +16,8 @@ pub view FiguresCard(house: HouseView) {
   var is_changing = false
 
   fn seal(amounts: List<Cents>) {
+    others_sealed = house.housemates.count(person => person.has_answered and not person.is_you)
+    if others_sealed == @terms.rooms.size - 1 and not await confirm_reveal() { return }
     await Server.figures.seal(house.id, @decision.seen, amounts)
     @is_changing = false
   }
@@ -42,6 +45,15 @@ pub view FiguresCard(house: HouseView) {
       </small>
     }
   </section>
+}
+
+fn confirm_reveal() -> Bool {
+  await dialog.confirm(
+    "Yours is the last answer",
+    detail: "Sealing it reveals everyone's figures and sets the rents, for good.",
+    accept: "Seal and reveal",
+    decline: "Not yet",
+  )
 }
 
 // They start out covered, since a housemate may be looking at the same screen.

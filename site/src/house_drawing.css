@@ -18,6 +18,7 @@ figure { width: 100%; max-width: 22rem; margin: 0 auto }
 
 .floor {
   display: flex;
+  flex-basis: 1.5rem;
   align-items: center;
   gap: .7rem;
   margin: 0;

@@ -7,6 +7,7 @@ import ./amounts { rent_and_rooms }
 import ./figures_card { FiguresCard }
 import ./housemates_card { HousematesCard, InvitationCard }
 import ./layout { MemberLayout }
+import ./outcome_screen { RevealedHouse }
 
 view HouseScreen(id: Text) at "/houses/{id}" in MemberLayout {
   live house = await Server.houses.one(id)
@@ -19,7 +20,10 @@ view HouseScreen(id: Text) at "/houses/{id}" in MemberLayout {
     </hgroup>
     if @house.may_leave { <LeaveButton house={@house}/> }
   </header>
-  <OpenHouse house={@house}/>
+  match @house.outcome {
+    some(outcome) => <RevealedHouse house={@house} outcome={outcome}/>
+    none => <OpenHouse house={@house}/>
+  }
 }
 
 view OpenHouse(house: HouseView) {

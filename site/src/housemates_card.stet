@@ -3,9 +3,9 @@ import avatar { Avatar }
 import browser { window }
 import icons { Icon }
 import widgets/dialog
-import widgets/toasts
 import ../../src/housemates
 import ../../src/houses { Housemate, HouseView }
+import ./layout { copy_text }
 
 pub view HousematesCard(house: HouseView) {
   <section class="card stack">
@@ -64,14 +64,6 @@ pub view InvitationCard(house_id: Str, code: Str) {
   // Only the browser knows this, and the server may be the first to draw the view.
   task find_origin { @origin = window.origin }
 
-  fn copy_link() {
-    if await Clipboard.write(@link) {
-      toasts.show("Link copied", kind: :success)
-    } else {
-      toasts.show("The link couldn't be copied. Select it and copy it by hand.", kind: :error)
-    }
-  }
-
   fn replace_link() {
     detail = "The old one stops working. Everyone who has joined stays."
     if await dialog.confirm("Replace the link?", detail: detail, accept: "Replace") {
@@ -86,7 +78,9 @@ pub view InvitationCard(house_id: Str, code: Str) {
     </hgroup>
     <input aria-label="Invitation link" readonly value={@link}/>
     <div class="row">
-      <button on.click={await copy_link()}><Icon name={icons.link}/>"Copy link"</button>
+      <button on.click={await copy_text(@link, "The link")}>
+        <Icon name={icons.link}/>"Copy link"
+      </button>
       <button class="ghost" on.click={await replace_link()}>"Replace link"</button>
     </div>
   </section>

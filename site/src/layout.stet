@@ -60,3 +60,12 @@ view Brand() {
 // An input and its label. If what's typed is refused, Stet puts the reason after the label, inside
 // the div.
 pub view Field(label: Str, ...input) {<div><label>{label} <input .../></label></div>}
+
+// `what` names the text in the notice, as in "The link".
+pub fn copy_text(text: Text, what: Text) {
+  if await Clipboard.write(text) {
+    toasts.show("{what} has been copied.", kind: :success)
+  } else {
+    toasts.show("{what} couldn't be copied. Select it and copy it by hand.", kind: :error)
+  }
+}

@@ -1,0 +1,137 @@
+// The two steps from the figures to the rents, set out so that anyone can check them.
+import fields
+import icons { Icon }
+import extra/data_table
+import ../../share/terms { Terms }
+import ../../src/houses { Share }
+import ./amounts { money }
+
+fn combined_value(shares: [Share]) -> Int { shares.sum(share => share.figures[share.room]) }
+
+data FiguresRow { position: Int, name: Text }
+FiguresRow is fields.Fields
+
+pub view FiguresTable(terms: Terms, shares: List<Share>) {
+  live rows = List.filled_by(shares.size, position => FiguresRow {
+    position,
+    name: shares[position].person.name,
+  })
+
+  // A room's column goes by its position.
+  live columns = [data_table.column("name", "Housemate", sortable: false, cell_class: "wrap")]
+    + List.filled_by(terms.rooms.size, room => {
+      data_table.column("{room}", terms.rooms[room].name, numeric: true, has_data: false)
+    })
+
+  live table = data_table.table(@rows, row => "{row.position}", @columns)
+
+  <section class="card stack" id="figures">
+    <hgroup>
+      <h2>"Why these rooms"</h2>
+      <p>
+        "This is what everyone said. The marked figures come to {money(combined_value(shares), terms.currency)}, "
+        "and no other way of giving out the rooms comes to more."
+      </p>
+    </hgroup>
+    <data_table.Table table={@table} label="Everyone's figures">
+      view cell(row, field) {
+        share = shares[row.position]
+        match field.to_int() {
+          none => "{row.name}"
+          some(room) if room == share.room => <strong class="chosen room-{room}">
+            <Icon name={icons.check} role="img" aria-label="Their room"/>
+            {money(share.figures[room], terms.currency)}
+          </strong>
+          some(room) => <span class="passed-over">
+            {money(share.figures[room], terms.currency)}
+          </span>
+        }
+      }
+    </data_table.Table>
+    if shares.first_where(share => share.person.is_you) is some(own) {
+      <Swaps terms={terms} own={own} others={shares.filter(share => not share.person.is_you)}/>
+    }
+  </section>
+}
+
+view Swaps(terms: Terms, own: Share, others: List<Share>) {
+  <details class="screen-only">
+    <summary>"What if I swapped with someone?"</summary>
+    <ul class="list">
+      for other in others key other.person.id {
+        loss = combined_value([own, other]) - own.figures[other.room] - other.figures[own.room]
+        effect = if loss == 0 {
+          "make no difference to the combined value"
+        } else {
+          "lower the combined value by {money(loss, terms.currency)}"
+        }
+        <li>"Taking {terms.rooms[other.room].name} from {other.person.name} would {effect}."</li>
+      }
+    </ul>
+  </details>
+}
+
+data RentsRow { id: Text, name: Text, room: Text, figure: Int, discount: Int, rent: Int }
+RentsRow is fields.Fields
+
+fn rents_rows(terms: Terms, shares: [Share]) -> List<RentsRow> {
+  rows = shares.map(share => RentsRow {
+    id: share.person.id,
+    name: share.person.name,
+    room: terms.rooms[share.room].name,
+    figure: share.figures[share.room],
+    discount: share.figures[share.room] - share.rent,
+    rent: share.rent,
+  })
+
+  together = RentsRow {
+    id: "together",
+    name: "Together",
+    room: "All rooms",
+    figure: rows.sum(row => row.figure),
+    discount: rows.sum(row => row.discount),
+    rent: rows.sum(row => row.rent),
+  }
+
+  rows + [together]
+}
+
+pub view RentsTable(terms: Terms, shares: List<Share>) {
+  live surplus = combined_value(shares) - terms.total.units
+  live columns = [
+    data_table.column("name", "Housemate", sortable: false, cell_class: "wrap"),
+    data_table.column("room", "Room", sortable: false, cell_class: "wrap"),
+    data_table.column("figure", "Own figure", sortable: false),
+    data_table.column("discount", "Less", sortable: false),
+    data_table.column("rent", "Rent", sortable: false),
+  ]
+  live table = data_table.table(rents_rows(terms, shares), row => row.id, @columns)
+
+  <section class="card stack" id="rents">
+    <hgroup>
+      <h2>"Why these rents"</h2>
+      <p>
+        if @surplus == 0 {
+          "The marked figures make exactly the rent, so everyone pays their own figure."
+        } else {
+          "The marked figures are {money(@surplus, terms.currency)} more than the rent, so everyone gets an equal part of that off."
+        }
+        if @surplus % shares.size != 0 {
+          " It doesn't divide evenly, so those who joined last get a cent more."
+        }
+      </p>
+    </hgroup>
+    <data_table.Table table={@table} label="Everyone's rent">
+      view cell(row, field) {
+        match field {
+          "figure" => "{money(row.figure, terms.currency)}"
+          "discount" => "{money(row.discount, terms.currency)}"
+          "rent" => <strong class.together={row.id == "together"}>
+            {money(row.rent, terms.currency)}
+          </strong>
+          else => "{@table.cell_text(row, field)}"
+        }
+      }
+    </data_table.Table>
+  </section>
+}
