@@ -1,5 +1,5 @@
-// Setting up a house, and the list of one's own.
-import calls
+// What a housemate sees of a house, and how its host sets it up, edits it and deletes it.
+import calls { Edit }
 import unicode
 import server/backend { Tx, User }
 import ../share/terms { Cents, Details, Room }
@@ -17,6 +17,7 @@ pub data OutcomeView { shares: List<Share>, revealed_at: Moment }
 pub data HouseView {
   key id: Text,
   details: Details,
+  terms_changed_at: Moment?,
   housemates: List<Housemate>,
   may_manage: Bool,
   may_leave: Bool,
@@ -36,6 +37,7 @@ export query one(user: User, db: State, id: Text) -> HouseView {
   HouseView {
     id,
     details: house.details,
+    terms_changed_at: house.terms_changed_at,
     housemates,
     may_manage,
     may_leave: access.may(db, user.id, id, :leave),
@@ -85,6 +87,35 @@ export mutation create(edit db: State, edit tx: Tx, details: Details) -> Text {
   id = tx.new_id()
   db.houses.insert(id, House { details, housemates: [tx.user_id], invitation_code: tx.new_id() })
   id
+}
+
+export query to_edit(user: User, db: State, id: Text) -> Details {
+  access.house(db, user.id, id, :manage).details
+}
+
+export mutation update(edit db: State, edit tx: Tx, id: Text, change: Edit<Details>) -> Details {
+  var house = access.house(db, tx.user_id, id, :manage)
+  details = change.over(house.details)
+  check_rooms_differ(details.terms.rooms)
+  if details.terms.rooms.size < house.housemates.size {
+    fail calls.invalid(
+      "{house.housemates.size} people have joined. Remove one before you remove a room."
+    )
+  }
+
+  if details.terms != house.details.terms {
+    _ = db.answers.remove_range(:under(id))
+    house.terms_changed_at = tx.now
+  }
+
+  db.houses.put(id, House { ..house, details })
+  details
+}
+
+export mutation delete(edit db: State, edit tx: Tx, id: Text) {
+  _ = access.house(db, tx.user_id, id, :manage)
+  _ = db.answers.remove_range(:under(id))
+  db.houses.remove(id)
 }
 
 // People know a room by its name, so a result with two of the same would settle nothing.

@@ -1,7 +1,7 @@
 import test_tabs { css }
-import server/scenarios { anonymous }
+import server/scenarios { anonymous, becomes_true }
 import ./account { joined }
-import ./household { elm_street }
+import ./household { Household, elm_street }
 import ./main { play }
 
 with scenarios
@@ -66,3 +66,99 @@ test "a stranger can't tell a house from one that doesn't exist" {
 }
 
 expect numbered(["Sam", "Bo", "sam", "Sam"]) == ["Sam", "Bo", "sam (2)", "Sam (3)"]
+
+// ## Editing and deleting
+
+test "changing the rent or the rooms clears everyone's figures, but renaming the house doesn't" {
+  play(() => {
+    home = Household.awaiting_cy()
+    renamed = Details { ..elm_street(), name: "Oak Lane" }
+    _ = home.ann.send(Server.houses.update(home.id, Edit.of(elm_street(), renamed)))
+    expect home.who_has_answered() == ["Ann", "Bo"]
+
+    var changed = copy renamed
+    match each(0..4) {
+      0 => changed.terms.total = 3100
+      1 => changed.terms.currency = :gbp
+      2 => changed.terms.rooms.swap(0, 2)
+      else => changed.terms.rooms[0].note = "No window"
+    }
+
+    _ = home.ann.send(Server.houses.update(home.id, Edit.of(renamed, changed)))
+    expect home.who_has_answered().is_empty()
+    expect home.cy.send(home.sealing([1000, 1000, 1000])) fails e
+      and e.message.contains("The host has changed the rent or the rooms.")
+  })
+}
+
+test "a house is only edited or deleted by its host, and only before the reveal" {
+  play(() => {
+    is_revealed = each(false, true)
+    home = if is_revealed { Household.revealed() } else { Household.full() }
+    person = if is_revealed { home.ann } else { home.bo }
+    change = Edit.of(elm_street(), Details { ..elm_street(), name: "Mine" })
+    expect person.send(Server.houses.update(home.id, change)) fails e and e.kind is :forbidden
+    expect person.send(Server.houses.delete(home.id)) fails e and e.kind is :forbidden
+  })
+}
+
+test "the host can't take away a room that a housemate needs" with test_tabs {
+  play(() => {
+    home = Household.full()
+    tab = home.open(home.ann)
+    tab.click("Edit house")
+    tab.click("Remove room 2")
+    tab.click("Save")
+    expect tab.has_text(css("form"), "3 people have joined. Remove one before you remove a room.")
+  })
+}
+
+test "an answer that crosses with a change of rent is refused, and the form starts over"
+    with test_tabs {
+  play(() => {
+    home = Household.full()
+    home.cy.send(home.sealing([1000, 1000, 1000]))
+    (ann, bo) = (home.open(home.ann), home.open(home.bo))
+    ann.click("Edit house")
+    ann.type("Total rent", "3300")
+    expect ann.has_text(css(".alert"), "clears everyone's figures")
+    bo.type("Your figure for Attic", "2000")
+    bo.set_network(:late_request(2s))
+    bo.click("Seal my figures")
+    ann.click("Save")
+    expect becomes_true(
+      10s,
+      () => bo.has_text(css("body"), "The host has changed the rent or the rooms."),
+    )
+    expect becomes_true(
+      10s,
+      () => bo.texts(css(".floor .amount")) == ["$1,100", "$1,100", "$1,100"],
+    )
+    expect home.who_has_answered().is_empty()
+    expect home.open(home.cy).has_text(css(".alert"), "which cleared any figures from before.")
+  })
+}
+
+test "the host deletes a house, for everyone" with test_tabs {
+  play(() => {
+    home = Household.awaiting_cy()
+    tab = home.open(home.ann)
+    tab.click("Edit house")
+    tab.click("Delete house")
+    tab.click("Delete")
+    expect tab.address() == "/" and tab.has_text(css(".empty"), "You aren't in a house yet.")
+    expect home.bo.send(Server.houses.mine()).is_empty()
+  })
+}
+
+test "after the reveal, any housemate can start again from the same rooms" with test_tabs {
+  play(() => {
+    home = Household.revealed()
+    tab = home.open(home.bo)
+    tab.click("Start a new round")
+    tab.type("Total rent", "3150")
+    tab.click("Create house")
+    expect tab.texts(css(".floor")) == ["Attic $1,050", "Garden $1,050", "Box $1,050"]
+    expect home.bo.send(Server.houses.mine()).map(house => house.outcome is none) == [true, false]
+  })
+}

@@ -19,6 +19,7 @@ pub fn only_host_manages(before: State, after: State, user_id: Str) -> Bool {
 fn only_came_or_went(was: House, now: House, user_id: Str) -> Bool {
   was.details == now.details
     and was.invitation_code == now.invitation_code
+    and was.terms_changed_at == now.terms_changed_at
     and was.housemates.all(id => id == user_id or now.housemates.has(id))
 }
 

@@ -12,8 +12,12 @@ pub type UserName = Text
   where not it.is_blank() and it.char_count() <= 40, "Enter a name of up to 40 characters."
 
 // `housemates` has their user ids in the order that they joined, so the host's is first.
-pub data House { details: Details, housemates: List<Text>, invitation_code: Text }
-  where 1 <= housemates.size <= details.terms.rooms.size
+pub data House {
+  details: Details,
+  housemates: List<Text>,
+  invitation_code: Text,
+  terms_changed_at: Moment? = none,
+} where 1 <= housemates.size <= details.terms.rooms.size
 
 pub fn House.host_id(self) -> Str { @housemates[0] }
 pub fn House.is_full(self) -> Bool { @housemates.size == @details.terms.rooms.size }

@@ -5,7 +5,7 @@ import site
 import ./layout { VisitorLayout }
 import ./account_screen
 import ./home_screen
-import ./house_form
+import ./hosting_screens
 import ./house_screen
 import ./invitation_screen
 import ./reset_screens

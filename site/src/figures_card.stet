@@ -3,6 +3,7 @@ import calls
 import icons { Icon }
 import locale
 import widgets/dialog
+import widgets/relative_time { RelativeTime }
 import ../../share/terms { Cents }
 import ../../src/figures
 import ../../src/houses { HouseView }
@@ -33,6 +34,14 @@ pub view FiguresCard(house: HouseView) {
           "Rooms that you leave blank share what's left."
         </p>
       </hgroup>
+      if house.own_figures is none and house.terms_changed_at is some(moment) {
+        <p class="alert warning">
+          <span>
+            "The rent or the rooms were changed " <RelativeTime at={moment} is_past={true}/>
+            ", which cleared any figures from before."
+          </span>
+        </p>
+      }
       <FiguresForm
         key={@terms}
         terms={@terms}

@@ -1,41 +1,10 @@
-// The screen where a host enters the rent and the bedrooms.
+// The fields in which a host enters the rent and the bedrooms.
 import editing { Draft }
 import icons { Icon }
-import router
 import ../../share/terms { Currency, Details, Room, max_rooms, min_rooms }
-import ../../src/houses
-import ./layout { Field, MemberLayout }
+import ./layout { Field }
 
-view NewHouseScreen() at "/new" in MemberLayout {
-  var draft = Draft<Details>.blank().preset((edit new) => {
-    for id in 0..min_rooms { new.terms.rooms.add().id.set(id) }
-  })
-
-  <title>"Set up a house"</title>
-  <div class="stack one-column">
-    <hgroup>
-      <h1>"Set up a house"</h1>
-      <p>"You'll be its host. Next you invite the others, and answer just as they do."</p>
-    </hgroup>
-    <form
-      class="card"
-      edits={edit @draft}
-      key={1}
-      on.submit={
-        id = await Server.houses.create(form)
-        router.push("/houses/{id}")
-      }
-    >
-      <HouseFields details={edit @draft}/>
-      <footer>
-        <button type="button" on.click={router.return_to("/")}>"Cancel"</button>
-        <button class="primary">"Create house"</button>
-      </footer>
-    </form>
-  </div>
-}
-
-view HouseFields(edit details: Draft<Details>) {
+pub view HouseFields(edit details: Draft<Details>) {
   live room_count = @details.terms.rooms.size
 
   <Field label="Name of the house" placeholder="14 Elm Street" value={edit @details.name} required/>

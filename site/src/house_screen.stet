@@ -18,6 +18,10 @@ view HouseScreen(id: Text) at "/houses/{id}" in MemberLayout {
       <h1>{@house.details.name}</h1>
       <p>{rent_and_rooms(@house.details.terms)}</p>
     </hgroup>
+    if @house.outcome is not none {
+      <a class="button screen-only" href="/houses/{id}/again">"Start a new round"</a>
+    }
+    if @house.may_manage { <a class="button" href="/houses/{id}/edit">"Edit house"</a> }
     if @house.may_leave { <LeaveButton house={@house}/> }
   </header>
   match @house.outcome {
