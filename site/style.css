@@ -26,6 +26,7 @@
 h1 { font-size: 2rem }
 h2 { font-size: 1.35rem; font-family: var(--font-heading) }
 h1, h2, h3 { overflow-wrap: anywhere }
+.alert { max-width: none }
 .one-column { width: 100%; max-width: 44rem; margin-inline: auto }
 .centered { text-align: center; justify-items: center }
 .side-by-side {

@@ -51,7 +51,7 @@ pub fn invited_house(db: State, user_id: Str, code: Str) -> (Text, House) {
   (id, saved) = db.houses.find(it => it.invitation_code, code)
     else fail calls.not_found("That link no longer works. Ask your host for a new one.")
   if (saved.is_full() or db.is_revealed(id)) and not saved.housemates.has(user_id) {
-    fail calls.forbidden("That house is full. Every room has a housemate.")
+    fail calls.forbidden("That house is full. If you've already joined it, sign in to see it.")
   }
 
   (id, saved)

@@ -6,9 +6,8 @@ import ./access
 import ./account
 import ./state { House, State }
 
-// What a link shows to whoever has it. `own_name` is none for a visitor, and `joined_id` is the
-// house's id, if they're already in it.
-pub data Invitation { host_name: Text, details: Details, own_name: Text?, joined_id: Text? }
+// What a link shows to whoever has it. `joined_id` is the house's id, if they're already in it.
+pub data Invitation { host_name: Text, details: Details, joined_id: Text? }
 
 export query invitation(user: User?, db: State, code: Text) -> Invitation by anyone {
   user_id = user?.id else ""
@@ -16,7 +15,6 @@ export query invitation(user: User?, db: State, code: Text) -> Invitation by any
   Invitation {
     host_name: account.name_of(db, house.host_id()),
     details: house.details,
-    own_name: db.names.get(user_id),
     joined_id: if house.housemates.has(user_id) { id } else { none },
   }
 }

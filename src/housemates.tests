@@ -16,7 +16,7 @@ test "a link lets people in once each, until the house is full" {
     for person in [home.bo, home.cy, home.cy] { _ = person.send(Server.housemates.join(home.code)) }
     expect home.names() == ["Ann", "Bo", "Cy"]
 
-    full = "That house is full. Every room has a housemate."
+    full = "That house is full. If you've already joined it, sign in to see it."
     expect joined("Di").send(Server.housemates.join(home.code)) fails e and e.message == full
     expect anonymous().send(Server.housemates.invitation(home.code)) fails e and e.message == full
   })

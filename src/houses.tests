@@ -1,7 +1,7 @@
 import test_tabs { css }
 import server/scenarios { anonymous, becomes_true }
 import ./account { joined }
-import ./household { Household, elm_street }
+import ./household { Household, cys_figures, elm_street }
 import ./main { play }
 
 with scenarios
@@ -14,6 +14,20 @@ test "each person's list has just their own houses, newest first" with test_tabs
     expect ann.open_tab("/").texts(css("li h2")) == ["Oak Lane", "Elm Street"]
     expect joined("Bo").send(Server.houses.mine()).is_empty()
     expect anonymous().send(Server.houses.mine()) fails e and e.kind is :signed_out
+  })
+}
+
+test "the list says where each house has got to" with test_tabs {
+  play(() => {
+    home = Household.awaiting_cy()
+    (bo, cy) = (home.bo.open_tab("/"), home.cy.open_tab("/"))
+    expect bo.texts(css(".progress > *")) == ["Sealed", "Waiting for Cy"]
+    expect cy.texts(css(".progress > *")) == ["Your turn", "2 of 3 answered"]
+    home.cy.send(home.sealing(cys_figures))
+    expect becomes_true(
+      2s,
+      () => bo.texts(css(".progress > *")) == ["Decided", "You have Box, and pay $700"],
+    )
   })
 }
 
@@ -135,7 +149,7 @@ test "an answer that crosses with a change of rent is refused, and the form star
       () => bo.texts(css(".floor .amount")) == ["$1,100", "$1,100", "$1,100"],
     )
     expect home.who_has_answered().is_empty()
-    expect home.open(home.cy).has_text(css(".alert"), "which cleared any figures from before.")
+    expect home.open(home.cy).has_text(css(".alert"), "That cleared any earlier figures.")
   })
 }
 

@@ -1,12 +1,16 @@
 // A user's own account.
 import ../../src/account
-import ./layout { Field, MemberLayout }
+import ./layout { Field, Layout }
 
-view AccountScreen() at "/account" in MemberLayout {
+view AccountScreen() at "/account" in Layout {
+  live name = await Server.account.my_name()
   var is_changed = false
 
   <title>"Your account"</title>
-  <h1>"Your account"</h1>
+  <hgroup>
+    <h1>"Your account"</h1>
+    <p>"Housemates see you as {@name}. They never see your email address."</p>
+  </hgroup>
   <form
     class="card"
     on.submit={

@@ -3,7 +3,6 @@ import calls
 import icons { Icon }
 import locale
 import widgets/dialog
-import widgets/relative_time { RelativeTime }
 import ../../share/terms { Cents }
 import ../../src/figures
 import ../../src/houses { HouseView }
@@ -36,10 +35,7 @@ pub view FiguresCard(house: HouseView) {
       </hgroup>
       if house.own_figures is none and house.terms_changed_at is some(moment) {
         <p class="alert warning">
-          <span>
-            "The rent or the rooms were changed " <RelativeTime at={moment} is_past={true}/>
-            ", which cleared any figures from before."
-          </span>
+          "The rent or the rooms were changed on {locale.date_time(moment)}. That cleared any earlier figures."
         </p>
       }
       <FiguresForm

@@ -5,11 +5,17 @@ import widgets/dialog
 import ../../share/terms { Details, min_rooms }
 import ../../src/houses
 import ./house_form { HouseFields }
-import ./layout { MemberLayout }
+import ./layout { Layout }
+import ../../src/account
 
-view NewHouseScreen() at "/new" in MemberLayout { <NewHouseForm earlier={none}/> }
+view NewHouseScreen() at "/new" in Layout {
+  // A visitor is refused this, and so signs in before they fill in the form.
+  live _name = await Server.account.my_name()
 
-view NewRoundScreen(id: Text) at "/houses/{id}/again" in MemberLayout {
+  <NewHouseForm earlier={none}/>
+}
+
+view NewRoundScreen(id: Text) at "/houses/{id}/again" in Layout {
   live house = await Server.houses.one(id)
 
   <NewHouseForm earlier={@house.details}/>
@@ -47,7 +53,7 @@ view NewHouseForm(earlier: Details?) {
   </div>
 }
 
-view EditHouseScreen(id: Text) at "/houses/{id}/edit" in MemberLayout {
+view EditHouseScreen(id: Text) at "/houses/{id}/edit" in Layout {
   live details = await Server.houses.to_edit(id)
   var draft = Draft.of(@details)
 

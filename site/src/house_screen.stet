@@ -6,11 +6,15 @@ import ../../src/houses { HouseView }
 import ./amounts { rent_and_rooms }
 import ./figures_card { FiguresCard }
 import ./housemates_card { HousematesCard, InvitationCard }
-import ./layout { MemberLayout }
+import ./layout { Layout }
 import ./outcome_screen { RevealedHouse }
+import ./welcome { HowItWorks }
 
-view HouseScreen(id: Text) at "/houses/{id}" in MemberLayout {
+view HouseScreen(id: Text) at "/houses/{id}" in Layout {
   live house = await Server.houses.one(id)
+
+  // Shows what the other housemates do, as they do it.
+  task live { await Server.follow_changes() }
 
   <title>{@house.details.name}</title>
   <header>
@@ -42,6 +46,7 @@ view OpenHouse(house: HouseView) {
       <HousematesCard house={house}/>
     </div>
   </div>
+  <HowItWorks/>
 }
 
 view LeaveButton(house: HouseView) {

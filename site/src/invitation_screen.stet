@@ -4,11 +4,12 @@ import ../../src/account
 import ../../src/housemates
 import ./amounts { rent_and_rooms }
 import ./house_drawing { HouseDrawing }
-import ./layout { VisitorLayout }
+import ./layout { Layout }
 import ./sign_in { SignInForm }
 
-view InvitationScreen(code: Text) at "/join/{code}" in VisitorLayout {
+view InvitationScreen(code: Text) at "/join/{code}" in Layout {
   live invitation = await Server.housemates.invitation(code)
+  live own_name = await Server.account.name_if_signed_in()
   live details = @invitation.details
 
   <title>"Join {@details.name}"</title>
@@ -23,7 +24,7 @@ view InvitationScreen(code: Text) at "/join/{code}" in VisitorLayout {
         <h2>"You're already in"</h2>
         <a class="button primary" href="/houses/{id}">"Open the house"</a>
       </div>
-    } else if @invitation.own_name is some(name) {
+    } else if @own_name is some(name) {
       <div class="card stack sign-in">
         <h2>"There's a place for you"</h2>
         <p>"Your housemates will see you as {name}."</p>

@@ -9,11 +9,19 @@ import ./sign_in { SignInAgain }
 
 // Goes around every screen.
 pub view Layout(children: view()) {
+  live name = await Server.account.name_if_signed_in()
+
   <title>"Fair Rent"</title>
   if Server.session_ended { <SignInAgain/> }
 
   // An invisible screen keeps its typing and its scroll position.
-  <div class.signed-out={Server.session_ended}>children()</div>
+  <div class="shell" class.signed-out={Server.session_ended}>
+    <header>
+      <a class="brand" href="/"><Icon name={icons.house}/>"Fair Rent"</a>
+      if @name is some(name) { <AccountMenu name={name}/> }
+    </header>
+    <main class="flow">children()</main>
+  </div>
   <dialog.ConfirmDialog/>
   <toasts.ToastList/>
 
@@ -21,40 +29,17 @@ pub view Layout(children: view()) {
   if Server.session_ended { <title>"Sign in again"</title> }
 }
 
-// Goes around the screens that need an account.
-pub view MemberLayout(children: view()) in Layout {
-  live name = await Server.account.my_name()
-
-  // Shows what the other housemates do, as they do it.
-  task live { await Server.follow_changes() }
-
-  <div class="shell">
-    <header>
-      <Brand/>
-      <div class="row end">
-        <menus.Menu class="ghost" aria-label="Account menu">
-          view label() {
-            <Avatar name={@name}/> <span class="wide-only">{@name}</span>
-          }
-          <menus.MenuLink href="/account">"Your account"</menus.MenuLink>
-          <menus.MenuItem on.click={Server.sign_out("/")}>"Sign out"</menus.MenuItem>
-        </menus.Menu>
-      </div>
-    </header>
-    <main class="flow">children()</main>
+view AccountMenu(name: Str) {
+  <div class="row end">
+    <menus.Menu class="ghost" aria-label="Account menu">
+      view label() {
+        <Avatar name={name}/> <span class="wide-only">{name}</span>
+      }
+      <menus.MenuLink href="/">"Your houses"</menus.MenuLink>
+      <menus.MenuLink href="/account">"Your account"</menus.MenuLink>
+      <menus.MenuItem on.click={Server.sign_out("/")}>"Sign out"</menus.MenuItem>
+    </menus.Menu>
   </div>
-}
-
-// Goes around the screens that anyone can open.
-pub view VisitorLayout(children: view()) in Layout {
-  <div class="shell">
-    <header><Brand/></header>
-    <main class="flow">children()</main>
-  </div>
-}
-
-view Brand() {
-  <a class="brand" href="/"><Icon name={icons.house}/>"Fair Rent"</a>
 }
 
 // An input and its label. If what's typed is refused, Stet puts the reason after the label, inside
