@@ -8,6 +8,7 @@ import ./household { Household, code_of, elm_street }
 import ./main { play }
 import ./houses
 import ./housemates
+import ./reset
 
 // This fails if a user can see or change what's another's. It finds each export by itself.
 test "each route keeps houses apart" with scenarios {
@@ -51,11 +52,22 @@ test "nobody can tell what Bo's figures are before the reveal, not even the host
   set_time_limit(5m)
   two_worlds.run(play, worlds => {
     home = Household.full()
+    outsiders = [home.ann, home.cy, joined("Mal"), anonymous()]
     _ = worlds.secretly_either(
       owner: home.bo,
-      outsiders: [home.ann, home.cy, joined("Mal"), anonymous()],
+      outsiders: outsiders,
       () => home.bo.post_call(home.sealing([1150, 1000, 850])),
       () => home.bo.post_call(home.sealing([0, 1, 2999])),
     )
+
+    // Ann guesses right in one world. She takes that back, or Cy's answer would bring the reveal.
+    home.ann.send(home.sealing([1150, 1000, 850]))
+    _ = home.seen_by(home.ann)
+    home.ann.send(Server.figures.take_back(home.id))
+
+    // The test can't make up this call by itself.
+    for person in outsiders {
+      _ = person.post_call(Server.reset.set_password("a-guess", "a-password"))
+    }
   })
 }

@@ -6,7 +6,6 @@ import settings
 import system
 import server/backend
 import server/built_page
-import server/compression
 import server/config
 import server/earlier_pages
 import server/http
@@ -14,6 +13,7 @@ import server/private_rows
 import server/saved_state
 import ./access
 import ./routes
+import ./secrecy  // so that a release has to prove it
 import ./state { database }
 
 // No other code can look inside a sealed answer.
@@ -32,6 +32,8 @@ fn main() {
     // Up to four cores serve requests. They share what's provided above, and each has its own
     // copy of anything that's created inside this call (stet doc SERVICE.cores).
     cores.each(config.core_count(port), _ => {
+      // Replies aren't compressed. They have the host's words beside a housemate's figures, so a
+      // host on the same network could otherwise guess at those from each reply's size.
       http.serve(
         host,
         port,
@@ -45,7 +47,6 @@ fn main() {
           router.public_page("GET /*", page)
           router.health("/healthz", () => true)
         },
-        order: compression.Gzipped(),
       )
     })
   }
