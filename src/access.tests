@@ -1,7 +1,9 @@
-import calls { Seen }
+import calls { Edit, Seen }
 import server/access_test { Customer }
-import server/scenarios { anonymous }
+import server/request_search
+import server/scenarios { TestClient, anonymous }
 import server/two_worlds
+import ../share/terms { Details }
 import ./account { joined }
 import ./figures
 import ./household { Household, code_of, elm_street }
@@ -38,12 +40,26 @@ fn set_up_house(name: Str) -> Customer {
   (housemate, leaver) = (joined("mate-{name}"), joined("left-{name}"))
   for person in [housemate, leaver] { _ = person.send(Server.housemates.join(code_of(host, id))) }
   host.send(Server.figures.seal(id, Seen.of(details.terms), [150_000, 90_000, 60_000]))
+  settle_a_flat(host, housemate, details)
   leaver_id = host.send(Server.houses.one(id)).housemates[2].id
   Customer {
     people: [host, housemate],
     leavers: [(leaver, host.new_call(Server.housemates.remove(id, leaver_id)))],
     refused: [(signed_out, "/_calls/account/my_name")],
   }
+}
+
+// Takes a second house through an edit, a removal and the reveal, which chance would seldom reach.
+fn settle_a_flat(host: TestClient, housemate: TestClient, details: Details) {
+  id = host.send(Server.houses.create(details))
+  var flat = copy details
+  flat.terms.rooms = flat.terms.rooms[..2]
+  _ = host.send(Server.houses.update(id, Edit.of(details, flat)))
+  _ = housemate.send(Server.housemates.join(code_of(host, id)))
+  host.send(Server.housemates.remove(id, host.send(Server.houses.one(id)).housemates[1].id))
+  _ = housemate.send(Server.housemates.join(code_of(host, id)))
+  host.send(Server.figures.seal(id, Seen.of(flat.terms), [200_000, 100_000]))
+  housemate.send(Server.figures.seal(id, Seen.of(flat.terms), [160_001, 139_999]))
 }
 
 // This plays a scene twice, changing only Bo's figures, and fails if any route then sends one of
@@ -70,4 +86,30 @@ test "nobody can tell what Bo's figures are before the reveal, not even the host
       _ = person.post_call(Server.reset.set_password("a-guess", "a-password"))
     }
   })
+}
+
+test "a stranger who knows a house's id can do nothing with it, before or after the reveal"
+    with scenarios {
+  play(() => {
+    home = if each(false, true) { Household.revealed() } else { Household.awaiting_cy() }
+    (mal, before) = (joined("Mal"), home.seen_by(home.ann))
+    replies = [
+      mal.post_call(Server.houses.one(home.id)),
+      mal.post_call(Server.houses.to_edit(home.id)),
+      mal.post_call(Server.houses.update(home.id, Edit.of(elm_street(), elm_street()))),
+      mal.post_call(Server.houses.delete(home.id)),
+      mal.post_call(Server.housemates.join(home.id)),
+      mal.post_call(Server.housemates.leave(home.id)),
+      mal.post_call(Server.housemates.remove(home.id, before.housemates[1].id)),
+      mal.post_call(Server.housemates.replace_link(home.id)),
+      mal.post_call(home.sealing([1000, 1000, 1000])),
+      mal.post_call(Server.figures.take_back(home.id)),
+    ]
+    expect replies.all(reply => reply.status() == 404) and home.seen_by(home.ann) == before
+  })
+}
+
+test "no request breaks a rule or gets a 500" (seed: request_search.Seed) with scenarios {
+  set_time_limit(5m)
+  request_search.run(play, seed, set_up_house)
 }

@@ -1,5 +1,5 @@
 import test_tabs { css }
-import server/scenarios { becomes_true }
+import server/scenarios { becomes_true, wait }
 import ./household { Household, anns_figures, bos_figures, cys_figures }
 import ./housemates
 import ./main { play }
@@ -34,6 +34,22 @@ test "figures are refused unless there's one for each room, and they make the to
     }
   })
 }
+
+test "a figure below zero is refused, even if they all make the total" {
+  play(() => {
+    home = Household.full()
+    for (figures, status) in [("[-100, 100, 300000]", 400), ("[0, 0, 300000]", 200)] {
+      body: Text =
+        `{"id": "` + home.id + `", "seen": ` + terms_as_json + `, "figures": ` + figures + "}"
+      expect home.bo.post("/_calls/figures/seal", body).status() == status
+    }
+  })
+}
+
+const terms_as_json = `{"total": 3000, "currency": "usd", "rooms": [`
+  + `{"id": 1, "name": "Attic", "note": "Skylight and its own shower"},`
+  + `{"id": 2, "name": "Garden", "note": "Opens onto the patio, next to the kitchen"},`
+  + `{"id": 3, "name": "Box", "note": ""}]}`
 
 test "someone who leaves loses their figures, and can't give more" {
   play(() => {
@@ -95,5 +111,49 @@ test "figures that miss the total can't be sealed until they're mended" with tes
     expect home.seen_by(home.ann).own_figures == some([150_000, 75_000, 75_000])
     tab.click("Take them back")
     expect tab.value("Your figure for Attic") == "" and home.who_has_answered().is_empty()
+  })
+}
+
+test "a change that arrives just after the reveal is refused, and its sender is told"
+    with test_tabs {
+  play(() => {
+    home = Household.awaiting_cy()
+    tab = home.open(home.bo)
+    tab.click("Change them")
+    tab.click("Start over")
+    tab.set_network(:late_request(2s))
+    tab.click("Seal my figures")
+    home.cy.send(home.sealing(cys_figures))
+    expect becomes_true(10s, () => tab.has_text(css("body"), "so nothing can change now"))
+    expect becomes_true(10s, () => tab.texts(css(".own-share dd")) == ["Box", "$700"])
+  })
+}
+
+test "the last answer brings the result and no error, whatever the network does" with test_tabs {
+  play(() => {
+    home = Household.awaiting_cy()
+    tab = home.open(home.cy)
+    tab.type("Your figure for Attic", "1400")
+    tab.click("Seal my figures")
+    tab.set_network(each(:lost_request(1), :lost_reply(1), :repeat(5s)))
+    tab.click("Seal and reveal")
+    wait(45s)
+    expect tab.texts(css(".own-share dd")) == ["Attic", "$1,250"]
+    expect not tab.screen().contains("nothing can change")
+  })
+}
+
+test "figures that are being typed aren't stored, and go at a sign-out" with test_tabs {
+  play(() => {
+    home = Household.full()
+    tab = home.open(home.bo)
+    tab.type("Your figure for Attic", "1234.56")
+    wait(5s)
+    tab.reload()
+    expect tab.value("Your figure for Attic") == ""
+    tab.type("Your figure for Attic", "1234.56")
+    tab.click("Account menu")
+    tab.click("Sign out")
+    expect tab.is_visible("Sign in") and not tab.screen().contains("234.56")
   })
 }
