@@ -87,6 +87,10 @@ test "blank rooms share what's left, and what's drawn is what's sealed" with tes
       2s,
       () => ann.texts(css(".housemates small")) == ["Still thinking", "Sealed"],
     )
+
+    // A place is still free, so Ann isn't told that hers is the last answer.
+    ann.click("Seal my figures")
+    expect ann.has_text(css(".sealed"), "Waiting for 1 more to join.")
   })
 }
 

@@ -93,7 +93,7 @@ test "a newcomer follows the host's link, makes an account and joins" with test_
     join_by_form(guest, "Di")
     guest.click("Join the house")
     expect guest.texts(css(".housemates .name")) == ["Ann (host)", "Bo", "Di (you)"]
-    expect not guest.is_visible("Remove Bo")
+    expect not guest.is_visible("Remove Bo") and not guest.is_visible("Edit house")
     expect becomes_true(2s, () => host.is_visible("Remove Di") and not host.is_visible("Copy link"))
 
     guest.visit("/join/{home.code}")

@@ -73,3 +73,20 @@ test "a rent below zero and an odd cent are both explained" {
     expect tab.copied()?.contains("Box: Cy is paid $933.34") == true
   })
 }
+
+test "if everyone agrees, the page says that there's nothing to take off" {
+  play(() => {
+    home = Household.full()
+    for person in [home.ann, home.bo, home.cy] { person.send(home.sealing([500, 1600, 900])) }
+    tab = home.open(home.bo)
+    expect tab.texts(css(".own-share dd")) == ["Garden", "$1,600"]
+    expect tab.is_visible("That's just what you said it was worth.")
+    expect tab.has_text(css("#rents"), "so everyone pays their own figure.")
+    tab.click("What if I swapped with someone?")
+    expect tab.is_visible("Taking Box from Cy would make no difference to the combined value.")
+
+    // The dearer the room, the taller it's drawn.
+    heights = tab.bounding_boxes(css(".floor")).map(box => box.height)
+    expect heights[0] < heights[2] < heights[1]
+  })
+}
