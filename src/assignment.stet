@@ -48,11 +48,14 @@ pub fn best(figures: [List<Cents>]) -> List<Int> {
     }
   }
 
+  prove is_assignment(range_list(0, figures.size), figures.size, figures.size)
   all_assignments(figures.size, figures.size).max_by(rooms => rank(figures, rooms))
     else panic("there are as many rooms as people")
 }
 
 fn rank(figures: [List<Cents>], rooms: [Int]) -> (Int, Int) {
+  require is_square(figures) and is_assignment(rooms, figures.size, figures.size)
+
   own = own_figures(figures, rooms)
   (own.sum(), own.min() else panic("there's at least one person"))
 }

@@ -32,6 +32,9 @@ pub fn fair_split(figures: [List<Cents>], total: Cents) -> Split {
     result.rents[person] <= figures[person][result.rooms[person]]
   }
 
+  // There's always an answer.
+  claim never panics except ["deep recursion"]
+
   rooms = assignment.best(figures)
   proof some_assignment_covers(figures, total)
   Split { rents: rents_for(assignment.own_figures(figures, rooms), total), rooms }

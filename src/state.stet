@@ -19,7 +19,14 @@ pub data House {
   terms_changed_at: Moment? = none,
 } where 1 <= housemates.size <= details.terms.rooms.size
 
-pub fn House.host_id(self) -> Str { @housemates[0] }
+// The rules and the mutations share the helpers in this file. So each that a rule calls has a
+// claim, since nothing else in the proofs would notice a mistake in it.
+pub fn House.host_id(self) -> Str {
+  claim @housemates.first() == result
+
+  @housemates[0]
+}
+
 pub fn House.is_full(self) -> Bool { @housemates.size == @details.terms.rooms.size }
 
 pub data HouseIndexes { housemate: store.Index<Text>, invitation_code: store.Index<Text> }
@@ -50,11 +57,12 @@ pub type State {
 pub State is store.Tables
 
 pub fn State.has_answered(self, house_id: Str, user_id: Str) -> Bool {
+  claim result == (@answers.get((house_id, user_id)) is not none)
+
   @answers.has((house_id, user_id))
 }
 
 pub fn State.has_every_answer(self, house_id: Str) -> Bool {
-  // The rules and the code both call this, so only this claim would notice a mistake in it.
   claim result
     == (@houses.get(house_id) is some(it)
       and it.housemates.size == it.details.terms.rooms.size
@@ -64,7 +72,11 @@ pub fn State.has_every_answer(self, house_id: Str) -> Bool {
   house.is_full() and house.housemates.all(user_id => @has_answered(house_id, user_id))
 }
 
-pub fn State.is_revealed(self, house_id: Str) -> Bool { @outcomes.has(house_id) }
+pub fn State.is_revealed(self, house_id: Str) -> Bool {
+  claim result == (@outcomes.get(house_id) is not none)
+
+  @outcomes.has(house_id)
+}
 
 pub const database = saved_state.Database<State>.new()
 
