@@ -5,6 +5,7 @@
 2. **Who starts the reveal?** "Once all have answered, the app picks" is taken at its word: the last answer reveals everything, and there's no button for the host.
 3. **Can there be more bedrooms than people, or fewer?** No. Each housemate gets one room, so a house has 2 to 5 bedrooms and waits for as many people. A couple answers as one.
 4. **Does the reveal show every figure, or only the winning ones?** Every figure, to the housemates alone, so that each of them can check the result.
+5. **Should housemates have to approve one another?** They don't. People can answer before the house is full, and whoever then joins by the link sees their figures at the reveal. Anyone who is wary can wait to answer, or take their figures back.
 
 ## Rules that must always hold
 The result:
@@ -41,4 +42,6 @@ Nobody is in charge of the site as a whole, so there's no admin who could look i
 - Removing a housemate replaces the invitation link, so that they can't come back with the old one.
 - A house can't be deleted after the reveal, since it's everyone's record. To try again, any housemate can set up a new house from its rooms.
 - The total is from 0.01 to 10,000,000, in a currency that has cents.
+- Two rooms in a house can't have the same name.
+- In the form, rooms that are left blank share what the others leave. Figures aren't kept on the device, so a reload loses any that aren't sealed.
 - Housemates who have the same name are numbered, as in "Sam" and "Sam (2)".
