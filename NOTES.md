@@ -34,7 +34,7 @@ Who may see and do what:
 Nobody is in charge of the site as a whole, so there's no admin who could look inside a house.
 
 ## Other rules that a user would notice
-- If several assignments tie, the one whose lowest rent is highest wins, which avoids a rent below zero where a tie allows it. If that ties too, those who joined earlier get the rooms that are listed earlier.
+- If several assignments tie, the one whose lowest figure is highest wins, counting each person's figure for the room that they'd get. It goes by figures and not by rents, so that an odd cent never decides a room. If that ties too, the first to join gets the earliest-listed room that any of those assignments gives them, then the second, and so on.
 - If the surplus doesn't divide evenly, those who joined last each get one cent more off.
 - Changing the rent, the currency or anything about the rooms clears everyone's figures. Renaming the house doesn't.
 - The host can't leave fewer rooms than there are housemates.
