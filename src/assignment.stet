@@ -27,6 +27,28 @@ pub spec fn combined_value(figures: [List<Cents>], rooms: [Int]) -> Int {
   range_list(0, rooms.size).sum(person => figures.get(person)?.get(rooms.get(person) else 0) else 0)
 }
 
+// The least that anyone said of the room that they get.
+pub spec fn lowest_figure(figures: [List<Cents>], rooms: [Int]) -> Int {
+  require is_square(figures) and is_assignment(rooms, figures.size, figures.size)
+
+  own_figures(figures, rooms).min() else 0
+}
+
+// Of those whose rooms differ, the first to have joined gets an earlier room in `a` than in `b`.
+pub spec fn comes_before(a: [Int], b: [Int]) -> Bool {
+  any person in 0..min(a.size, b.size) { a[..person] == b[..person] and a[person] < b[person] }
+}
+
+// The higher lowest figure wins a tie, and after that the order of joining settles it.
+pub spec fn wins_tie(figures: [List<Cents>], rooms: [Int], other: [Int]) -> Bool {
+  require is_square(figures)
+  require is_assignment(rooms, figures.size, figures.size)
+  require is_assignment(other, figures.size, figures.size)
+
+  (lowest, others_lowest) = (lowest_figure(figures, rooms), lowest_figure(figures, other))
+  lowest > others_lowest or (lowest == others_lowest and comes_before(rooms, other))
+}
+
 // Each person's figure for their own room.
 pub fn own_figures(figures: [List<Cents>], rooms: [Int]) -> List<Cents> {
   require is_square(figures) and is_assignment(rooms, figures.size, figures.size)
@@ -48,6 +70,13 @@ pub fn best(figures: [List<Cents>]) -> List<Int> {
     }
   }
 
+  claim every other: List<Int> {
+    if is_assignment(other, figures.size, figures.size)
+        and combined_value(figures, other) == combined_value(figures, result) {
+      other == result or wins_tie(figures, result, other)
+    }
+  }
+
   prove is_assignment(range_list(0, figures.size), figures.size, figures.size)
   all_assignments(figures.size, figures.size).max_by(rooms => rank(figures, rooms))
     else panic("there are as many rooms as people")
@@ -55,9 +84,16 @@ pub fn best(figures: [List<Cents>]) -> List<Int> {
 
 fn rank(figures: [List<Cents>], rooms: [Int]) -> (Int, Int) {
   require is_square(figures) and is_assignment(rooms, figures.size, figures.size)
+  claim result.0 == combined_value(figures, rooms) and result.1 == lowest_figure(figures, rooms)
 
   own = own_figures(figures, rooms)
   (own.sum(), own.min() else panic("there's at least one person"))
+}
+
+spec fn is_in_order(assignments: [List<Int>]) -> Bool {
+  every later in 0..assignments.size {
+    every earlier in 0..later { comes_before(assignments[earlier], assignments[later]) }
+  }
 }
 
 // Every way to give rooms to `people`, in dictionary order.
@@ -67,6 +103,8 @@ fn all_assignments(people: Size, room_count: Size) -> List<List<Int>> {
   claim every rooms: List<Int> {
     if is_assignment(rooms, people, room_count) { result.has(rooms) }
   }
+
+  claim is_in_order(result)
 
   if people == 0 { return [[]] }
 
@@ -80,13 +118,27 @@ fn all_assignments(people: Size, room_count: Size) -> List<List<Int>> {
       }
     }
 
+    invariant is_in_order(found)
+    invariant every rooms in found {
+      every next in done..shorter.size { comes_before(rooms, shorter[next]) }
+    }
+
     prove every rooms: List<Int> {
       if is_assignment(rooms, people, room_count) and rooms[..people - 1] == earlier {
         rooms == earlier + [rooms[people - 1]] and not earlier.has(rooms[people - 1])
       }
     }
 
-    found.append(with_each_free_room(earlier, room_count))
+    longer = with_each_free_room(earlier, room_count)
+    prove every rooms in longer {
+      every previous in found { comes_before(previous, rooms) }
+    }
+
+    prove every rooms in longer {
+      every next in done + 1..shorter.size { comes_before(rooms, shorter[next]) }
+    }
+
+    found.append(longer)
   }
 
   found
@@ -98,6 +150,7 @@ fn with_each_free_room(taken: List<Int>, room_count: Size) -> List<List<Int>> {
   }
 
   claim every room in 0..room_count { taken.has(room) or result.has(taken + [room]) }
+  claim is_in_order(result)
 
   var found = List<List<Int>>()
   for room in 0..room_count {

@@ -1,6 +1,6 @@
 // Turns everyone's figures into rooms and rents. All amounts are in cents.
 import ../share/terms { Cents }
-import ./assignment { combined_value, is_assignment, is_square }
+import ./assignment { combined_value, is_assignment, is_square, wins_tie }
 
 // Each person's room, and what they pay for it. A rent can be below zero (see NOTES.md).
 pub data Split { rooms: List<Int>, rents: List<Int> }
@@ -18,12 +18,29 @@ pub fn fair_split(figures: [List<Cents>], total: Cents) -> Split {
     }
   }
 
+  // Any other that's worth as much loses by the rule for ties.
+  claim every other: List<Int> {
+    if is_assignment(other, people, people)
+        and combined_value(figures, other) == combined_value(figures, result.rooms) {
+      other == result.rooms or wins_tie(figures, result.rooms, other)
+    }
+  }
+
   // Each rent is the person's own figure less an equal part of the surplus, to within a cent.
   claim result.rents.size == people
   claim every person in 0..people {
     discount = figures[person][result.rooms[person]] - result.rents[person]
     surplus = combined_value(figures, result.rooms) - total
     surplus - people < discount * people < surplus + people
+  }
+
+  // Someone who joined later gets as much off as someone who joined earlier, or one cent more.
+  claim every later in 0..people {
+    every earlier in 0..later {
+      laters_discount = figures[later][result.rooms[later]] - result.rents[later]
+      earliers_discount = figures[earlier][result.rooms[earlier]] - result.rents[earlier]
+      0 <= laters_discount - earliers_discount <= 1
+    }
   }
 
   // The landlord gets exactly the total, and nobody pays more than they said their room was worth.
@@ -48,6 +65,12 @@ fn rents_for(own_figures: [Cents], total: Cents) -> List<Int> {
   claim every person in 0..result.size {
     excess = (own_figures[person] - result[person]) * result.size - (own_figures.sum() - total)
     0 - result.size < excess < result.size
+  }
+
+  claim every later in 0..result.size {
+    every earlier in 0..later {
+      0 <= (own_figures[later] - result[later]) - (own_figures[earlier] - result[earlier]) <= 1
+    }
   }
 
   people = own_figures.size
