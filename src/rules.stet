@@ -30,6 +30,35 @@ pub fn people_join_by_themselves(before: State, after: State, user_id: Str) -> B
   })
 }
 
+// Those who stay keep their order, and a newcomer goes after them.
+pub fn order_of_joining_is_kept(before: State, after: State) -> Bool {
+  after.houses.all_changes(before.houses, (_, old_house, new_house) => {
+    (some(was), some(now)) = (old_house, new_house) else return true
+    stayed = was.housemates.filter(id => now.housemates.has(id))
+    came = now.housemates.filter(id => not was.housemates.has(id))
+    now.housemates == stayed + came
+  })
+}
+
+// A proof starts from any rows at all, so this lets off a house that had a repeat already. None
+// does, since a new house has no earlier row, and nor has any house when the server starts.
+pub fn nobody_is_in_twice(before: State, after: State) -> Bool {
+  after.houses.all_changes(before.houses, (_, old_house, new_house) => {
+    now = new_house else return true
+    not has_repeat(now.housemates) or (old_house is some(was) and has_repeat(was.housemates))
+  })
+}
+
+fn has_repeat(ids: [Text]) -> Bool {
+  claim result == any later in 0..ids.size { any earlier in 0..later { ids[earlier] == ids[later] } }
+
+  for position, id in ids {
+    if ids[..position].has(id) { return true }
+  }
+
+  false
+}
+
 // The host can clear someone's figures, by removing them or changing the terms.
 pub fn only_own_figures(before: State, after: State, user_id: Str) -> Bool {
   after.answers.all_changes(before.answers, (key, _, new_answer) => {

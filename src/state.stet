@@ -113,6 +113,12 @@ pub State is saved_state.Stored {
     )
     proved require kept_joining
 
+    kept_order = tx.keeps_rule(
+      "housemates stay in the order that they joined",
+      rules.order_of_joining_is_kept(before, after),
+    )
+    proved require kept_order
+
     kept_own_figures = tx.keeps_rule(
       "only you can give your figures",
       rules.only_own_figures(before, after, tx.user_id),
@@ -146,5 +152,12 @@ pub State is saved_state.Stored {
       "the result is made from the sealed figures",
       rules.outcome_follows_from_the_figures(before, after),
     )
+  }
+
+  // These run after every change too, and a start runs them on the rows that another build saved.
+  fn invariants(before: State, after: State, edit checks: saved_state.Checks) {
+    kept_once =
+      checks.keeps_rule("nobody is in a house twice", rules.nobody_is_in_twice(before, after))
+    proved require kept_once
   }
 }

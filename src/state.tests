@@ -60,6 +60,29 @@ test "nobody is put in a house by someone else" {
     == "nobody is put in a house by someone else"
 }
 
+test "nobody is in a house twice" {
+  rule = "nobody is in a house twice"
+  expect broken_rule("bo", db => db.houses.put("oak", house_of(["bo", "bo"]))) == rule
+  var alone = State {}
+  alone.houses.put("elm", house_of(["ann"]))
+  expect broken_rule_from(alone, "bo", db => db.houses.put("elm", house_of(["ann", "bo", "bo"])))
+    == rule
+}
+
+test "housemates stay in the order that they joined" {
+  rule = "housemates stay in the order that they joined"
+  cy_before_bo = house_of(["ann", "cy", "bo"])
+  expect broken_rule("cy", db => db.houses.put("elm", cy_before_bo)) == rule
+  expect broken_rule("bo", db => db.houses.put("elm", house_of(["ann", "bo", "bo"]))) == rule
+  full = awaiting_cy()
+  expect broken_rule_from(full, each("ann", "bo", "cy"), db => db.houses.put("elm", cy_before_bo))
+    == rule
+  expect broken_rule_from(full, "bo", db => {
+    db.answers.remove(("elm", "bo"))
+    db.houses.put("elm", house_of(["ann", "cy"]))
+  }) is none
+}
+
 test "only you can give your figures" {
   rule = "only you can give your figures"
   expect broken_rule("bo", db => force_answer(edit db, "bo", [0, 0, 300_000])) is none
