@@ -69,6 +69,11 @@ pub fn own_figures(db: State, user_id: Str, house_id: Str) -> List<Cents>? {
 // Everyone's figures, in the order that they joined. There are none until the last has answered.
 pub fn all_figures(db: State, house_id: Str) -> List<List<Cents>>? {
   claim (result is not none) == db.has_every_answer(house_id)
+  claim if result is some(everyones) and db.houses.get(house_id) is some(saved) {
+    everyones.size == saved.housemates.size and every position, user_id in saved.housemates {
+      own_figures(db, user_id, house_id) == everyones[position]
+    }
+  }
 
   if not db.has_every_answer(house_id) { return none }
   (try db.houses.get(house_id)).housemates.map(user_id => {

@@ -1,8 +1,8 @@
 // The tests behind `State.rules`. Each compares the saved data before and after one change, which
 // `user_id` made, and looks only at the rows that differ.
 import ./access
-import ./split { fair_split }
-import ./state { House, Outcome, State }
+import ./split { Split, fair_split }
+import ./state { House, State }
 
 pub fn only_host_manages(before: State, after: State, user_id: Str) -> Bool {
   after.houses.all_changes(
@@ -50,7 +50,9 @@ pub fn nobody_is_in_twice(before: State, after: State) -> Bool {
 }
 
 fn has_repeat(ids: [Text]) -> Bool {
-  claim result == any later in 0..ids.size { any earlier in 0..later { ids[earlier] == ids[later] } }
+  claim result == any later in 0..ids.size {
+    any earlier in 0..later { ids[earlier] == ids[later] }
+  }
 
   for position, id in ids {
     if ids[..position].has(id) { return true }
@@ -114,13 +116,17 @@ pub fn rents_are_fair(before: State, after: State) -> Bool {
   after.outcomes.all_changes(before.outcomes, (id, _, new_outcome) => {
     outcome = new_outcome else return true
     house = after.houses.get(id) else return false
-    outcome.split.rents.sum() == house.details.terms.total.units and nobody_overpays(outcome)
+    outcome.split.rents.sum() == house.details.terms.total.units and nobody_overpays(after, id, house, outcome.split)
   })
 }
 
-fn nobody_overpays(outcome: Outcome) -> Bool {
-  for person, rent in outcome.split.rents {
-    if rent > outcome.figures[person][outcome.split.rooms[person]] { return false }
+// This goes by what each housemate sealed, and not by the result's copy of that.
+fn nobody_overpays(db: State, house_id: Str, house: House, shares: Split) -> Bool {
+  for person, user_id in house.housemates {
+    sealed = access.own_figures(db, user_id, house_id) else return false
+    (some(room), some(rent)) = (shares.rooms.get(person), shares.rents.get(person)) else return false
+    figure = sealed.get(room) else return false
+    if rent > figure { return false }
   }
 
   true

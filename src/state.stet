@@ -125,10 +125,11 @@ pub State is saved_state.Stored {
     )
     proved require kept_own_figures
 
-    tx.guard_rule(
+    kept_total = tx.keeps_rule(
       "figures are a housemate's, and add up to the total",
       rules.figures_divide_the_total(before, after),
     )
+    proved require kept_total
 
     kept_fresh = tx.keeps_rule(
       "figures go when their terms or their owner do",
@@ -148,10 +149,11 @@ pub State is saved_state.Stored {
     )
     proved require kept_fair
 
-    tx.guard_rule(
+    kept_source = tx.keeps_rule(
       "the result is made from the sealed figures",
       rules.outcome_follows_from_the_figures(before, after),
     )
+    proved require kept_source
   }
 
   // These run after every change too, and a start runs them on the rows that another build saved.

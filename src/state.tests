@@ -154,6 +154,15 @@ test "the rents add up, and nobody pays more than they said" {
   rule = "the rents add up, and nobody pays more than they said"
   expect rule_against(it => { it.split.rents[0] += each(-1, 1) }) == rule
   expect rule_against(it => { it.split.rents = [-1, 0, 300_001] }) == rule
+  expect rule_against(it => { it.split.rents = [150_000, 150_000] }) == rule
+
+  // Ann and Bo are charged for rooms that they valued at nothing, and the copy is changed to match.
+  covered_up = rule_against(it => {
+    it.figures.swap(0, 1)
+    it.split.rooms.swap(0, 1)
+  })
+
+  expect covered_up == rule
 }
 
 test "nothing changes after the reveal" {
