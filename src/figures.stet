@@ -17,6 +17,18 @@ export mutation seal(
   seen: Seen<Terms>,
   figures: List<Cents>,
 ) {
+  // It's refused only for a reason that NOTES.md gives, and always for those.
+  claim succeeds
+    == ((old db).houses.get(id) is some(saved)
+      and saved.housemates.has(tx.user_id)
+      and (old db).outcomes.get(id) is none
+      and seen.value == saved.details.terms
+      and figures.size == saved.details.terms.rooms.size
+      and figures.sum() == saved.details.terms.total.units)
+
+  // What's sealed is what was sent.
+  claim if succeeds { access.own_figures(db, tx.user_id, id) == figures }
+
   house = access.house(db, tx.user_id, id, :answer)
   seen.check_unchanged(house.details.terms, message: terms_changed)
   if not house.details.terms.is_divided_by(figures) {
@@ -31,6 +43,12 @@ export mutation seal(
 }
 
 export mutation take_back(edit db: State, edit tx: Tx, id: Text) {
+  claim succeeds
+    == ((old db).houses.get(id) is some(saved)
+      and saved.housemates.has(tx.user_id)
+      and (old db).outcomes.get(id) is none)
+  claim if succeeds { db.answers.get((id, tx.user_id)) is none }
+
   _ = access.house(db, tx.user_id, id, :answer)
   db.answers.remove((id, tx.user_id))
 }

@@ -116,7 +116,8 @@ pub fn rents_are_fair(before: State, after: State) -> Bool {
   after.outcomes.all_changes(before.outcomes, (id, _, new_outcome) => {
     outcome = new_outcome else return true
     house = after.houses.get(id) else return false
-    outcome.split.rents.sum() == house.details.terms.total.units and nobody_overpays(after, id, house, outcome.split)
+    outcome.split.rents.sum() == house.details.terms.total.units
+      and nobody_overpays(after, id, house, outcome.split)
   })
 }
 
@@ -124,7 +125,8 @@ pub fn rents_are_fair(before: State, after: State) -> Bool {
 fn nobody_overpays(db: State, house_id: Str, house: House, shares: Split) -> Bool {
   for person, user_id in house.housemates {
     sealed = access.own_figures(db, user_id, house_id) else return false
-    (some(room), some(rent)) = (shares.rooms.get(person), shares.rents.get(person)) else return false
+    (some(room), some(rent)) =
+      (shares.rooms.get(person), shares.rents.get(person)) else return false
     figure = sealed.get(room) else return false
     if rent > figure { return false }
   }
