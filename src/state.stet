@@ -7,6 +7,7 @@ import server/store
 import ../share/terms { Cents, Details }
 import ./rules
 import ./split { Split }
+import ./validity
 
 pub type UserName = Text
   where not it.is_blank() and it.char_count() <= 40, "Enter a name of up to 40 characters."
@@ -154,6 +155,11 @@ pub State is saved_state.Stored {
       rules.outcome_follows_from_the_figures(before, after),
     )
     proved require kept_source
+
+    // The tests that break a rule on purpose skip this. The program can't (package.stet).
+    if not tx.skips_proof {
+      proved require if validity.is_valid(before) { validity.is_valid(after) }
+    }
   }
 
   // These run after every change too, and a start runs them on the rows that another build saved.
