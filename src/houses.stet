@@ -27,10 +27,35 @@ pub data HouseView {
 }
 
 export query mine(user: User, db: State) -> List<HouseView> {
+  // So all that's claimed of `one` holds for the list too.
+  claim if succeeds {
+    every listed in result { identical(listed, one(user, db, listed.id)) }
+  }
+
   access.own_house_ids(db, user.id).map(id => one(user, db, id))
 }
 
 export query one(user: User, db: State, id: Text) -> HouseView {
+  // Every housemate is shown the house, and nobody else is.
+  claim succeeds == (db.houses.get(id) is some(saved) and saved.housemates.has(user.id))
+
+  // They're sent its rooms and its people in the saved order, and their own figures.
+  claim if succeeds and db.houses.get(id) is some(saved) {
+    result.id == id
+      and result.details == saved.details
+      and result.own_figures == access.own_figures(db, user.id, id)
+      and are_shown(db, user, saved.housemates, result.housemates)
+  }
+
+  // They're sent a result just when one is saved, with each share beside the right person.
+  claim if succeeds {
+    match (db.outcomes.get(id), result.outcome) {
+      (some(saved), some(sent)) => is_described(saved, result.housemates, sent.shares)
+      (none, none) => true
+      else => false
+    }
+  }
+
   house = access.house(db, user.id, id, :see)
   housemates = housemates_of(db, user, id, house)
   may_manage = access.may(db, user.id, id, :manage)
@@ -44,6 +69,24 @@ export query one(user: User, db: State, id: Text) -> HouseView {
     invitation_code: if may_manage { house.invitation_code } else { none },
     own_figures: access.own_figures(db, user.id, id),
     outcome: db.outcomes.get(id).map(outcome => describe(outcome, housemates)),
+  }
+}
+
+// A name may have a number after it.
+spec fn are_shown(db: State, viewer: User, user_ids: [Text], shown: [Housemate]) -> Bool {
+  shown.size == user_ids.size and every position, person in shown {
+    person.id == user_ids[position]
+      and person.name.starts_with(db.names.row(person.id) else "")
+      and person.is_you == (person.id == viewer.id)
+  }
+}
+
+spec fn is_described(outcome: Outcome, housemates: [Housemate], shares: [Share]) -> Bool {
+  shares.size == housemates.size and every position, share in shares {
+    share.person == housemates[position]
+      and outcome.figures.get(position) == share.figures
+      and outcome.split.rooms.get(position) == share.room
+      and outcome.split.rents.get(position) == share.rent
   }
 }
 

@@ -12,6 +12,7 @@ import server/http
 import server/private_rows
 import server/saved_state
 import ./access
+import ./promises  // so that a release has to prove it
 import ./routes
 import ./secrecy  // so that a release has to prove it
 import ./state { database }
