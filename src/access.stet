@@ -7,6 +7,10 @@ import ./state { House, State }
 
 // The houses that someone is in, newest first.
 pub fn own_house_ids(db: State, user_id: Str) -> List<Text> {
+  claim every id: Text {
+    result.has(id) == (db.houses.row(id) is some(saved) and saved.housemates.has(user_id))
+  }
+
   db.houses.all_with_key(it => it.housemate, user_id).reversed().keys()
 }
 

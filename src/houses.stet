@@ -27,9 +27,11 @@ pub data HouseView {
 }
 
 export query mine(user: User, db: State) -> List<HouseView> {
-  // So all that's claimed of `one` holds for the list too.
+  // It has each of the user's houses, just as `one` shows it.
+  spec ids = access.own_house_ids(db, user.id)
+  claim succeeds and result.size == ids.size
   claim if succeeds {
-    every listed in result { identical(listed, one(user, db, listed.id)) }
+    every position, id in ids { identical(result[position], one(user, db, id)) }
   }
 
   access.own_house_ids(db, user.id).map(id => one(user, db, id))

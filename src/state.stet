@@ -34,6 +34,10 @@ pub data HouseIndexes { housemate: store.Index<Text>, invitation_code: store.Ind
 
 pub HouseIndexes is store.Indexes<Text, House> {
   fn add_keys(edit self, _id: Text, house: House) {
+    claim every user_id: Text {
+      @housemate.has(user_id) == ((old @housemate).has(user_id) or house.housemates.has(user_id))
+    }
+
     @invitation_code.add_unique(house.invitation_code)
     for user_id in house.housemates { @housemate.add(user_id) }
   }
