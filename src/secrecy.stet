@@ -1,8 +1,11 @@
 // Proofs that sealed figures stay hidden. Each makes one call in two worlds, which differ only in
 // one person's figures. Nothing calls them.
-import server/backend { User }
+import calls { Edit, Seen }
+import server/backend { Tx, User }
 import server/private_rows { Private }
+import ../share/terms { Cents, Details, Terms }
 import ./account
+import ./figures
 import ./housemates
 import ./houses
 import ./state { Answer, State }
@@ -83,6 +86,144 @@ fn reads_alike<T, E>(db: State, other: State, query: fn(State) -> T fails E) -> 
   other_reply = reply_to(() => query(other))
   proof_only(identical(reply, other_reply))
 }
+
+// ## Mutations
+
+// The two worlds during a change.
+pub data Worlds { secret: Secret, db: State, tx: Tx, other: State, other_tx: Tx }
+
+// The same person calls in both, at the same time, before that house's reveal.
+pub spec fn Worlds.start_alike(self) -> Bool {
+  differ_only_in(@secret, @db, @other)
+    and identical(@tx, @other_tx)
+    and not @db.is_revealed(@secret.house_id)
+}
+
+// Whoever calls gets the same reply or the same refusal in both worlds. Unless the call brings that
+// house's reveal, the worlds then still differ in nothing else, so no later call can tell either.
+inline fn Worlds.change_alike<T, E>(
+  edit self,
+  call: fn(edit State, edit Tx) -> T fails E,
+) -> ProofOnly<Bool> {
+  reply = attempt(edit @db, edit @tx, call)
+  other_reply = attempt(edit @other, edit @other_tx, call)
+  is_revealed = @db.is_revealed(@secret.house_id) and @other.is_revealed(@secret.house_id)
+  proof_only(
+    identical(reply, other_reply)
+      and identical(@tx, @other_tx)
+      and (is_revealed or differ_only_in(@secret, @db, @other))
+  )
+}
+
+inline fn attempt<T, E>(
+  edit db: State,
+  edit tx: Tx,
+  call: fn(edit State, edit Tx) -> T fails E,
+) -> Reply<T, E> {
+  :given(call(edit db, edit tx) catch refusal { return :refused(refusal) })
+}
+
+// One proof for them all is too large a search, so add one of these for each new mutation.
+
+pub fn create_tells_nothing(edit worlds: Worlds, details: Details) -> ProofOnly<Bool>
+    fails nothing {
+  proved require worlds.start_alike()
+  claim result
+
+  worlds.change_alike((edit db, edit tx) => houses.create(edit db, edit tx, details))
+}
+
+pub fn update_tells_nothing(edit worlds: Worlds, id: Text, change: Edit<Details>) -> ProofOnly<Bool>
+    fails nothing {
+  proved require worlds.start_alike()
+  claim result
+
+  worlds.change_alike((edit db, edit tx) => houses.update(edit db, edit tx, id, change))
+}
+
+pub fn delete_tells_nothing(edit worlds: Worlds, id: Text) -> ProofOnly<Bool> fails nothing {
+  proved require worlds.start_alike()
+  claim result
+
+  worlds.change_alike((edit db, edit tx) => houses.delete(edit db, edit tx, id))
+}
+
+pub fn join_tells_nothing(edit worlds: Worlds, code: Text) -> ProofOnly<Bool> fails nothing {
+  proved require worlds.start_alike()
+  claim result
+
+  worlds.change_alike((edit db, edit tx) => housemates.join(edit db, edit tx, code))
+}
+
+pub fn replace_link_tells_nothing(edit worlds: Worlds, id: Text) -> ProofOnly<Bool> fails nothing {
+  proved require worlds.start_alike()
+  claim result
+
+  worlds.change_alike((edit db, edit tx) => housemates.replace_link(edit db, edit tx, id))
+}
+
+pub fn leave_tells_nothing(edit worlds: Worlds, id: Text) -> ProofOnly<Bool> fails nothing {
+  proved require worlds.start_alike()
+  claim result
+
+  proof maps_go_by_entries()
+  is_alike = worlds.change_alike((edit db, edit tx) => housemates.leave(edit db, edit tx, id))
+  prove identical(worlds.tx, worlds.other_tx)
+  prove identical(worlds.db.houses.row(id), worlds.other.houses.row(id))
+  prove identical(worlds.db.houses, worlds.other.houses)
+  is_alike
+}
+
+pub fn remove_tells_nothing(edit worlds: Worlds, id: Text, user_id: Text) -> ProofOnly<Bool>
+    fails nothing {
+  proved require worlds.start_alike()
+  claim result
+
+  proof maps_go_by_entries()
+  is_alike =
+    worlds.change_alike((edit db, edit tx) => housemates.remove(edit db, edit tx, id, user_id))
+  prove identical(worlds.tx, worlds.other_tx)
+  prove identical(worlds.db.houses.row(id), worlds.other.houses.row(id))
+  prove identical(worlds.db.houses, worlds.other.houses)
+  is_alike
+}
+
+pub fn take_back_tells_nothing(edit worlds: Worlds, id: Text) -> ProofOnly<Bool> fails nothing {
+  proved require worlds.start_alike()
+  claim result
+
+  worlds.change_alike((edit db, edit tx) => figures.take_back(edit db, edit tx, id))
+}
+
+pub fn seal_tells_nothing(
+  edit worlds: Worlds,
+  id: Text,
+  seen: Seen<Terms>,
+  amounts: List<Cents>,
+) -> ProofOnly<Bool> fails nothing {
+  proved require worlds.start_alike()
+  claim result
+
+  proof maps_go_by_entries()
+  is_alike =
+    worlds.change_alike((edit db, edit tx) => figures.seal(edit db, edit tx, id, seen, amounts))
+  prove if id != worlds.secret.house_id {
+    worlds.db.is_revealed(id) == worlds.other.is_revealed(id)
+  }
+
+  prove if id != worlds.secret.house_id {
+    worlds.db.outcomes.row(id)?.figures == worlds.other.outcomes.row(id)?.figures
+  }
+
+  prove if id != worlds.secret.house_id {
+    identical(worlds.db.outcomes.row(id), worlds.other.outcomes.row(id))
+  }
+
+  prove if id != worlds.secret.house_id { identical(worlds.db.outcomes, worlds.other.outcomes) }
+  is_alike
+}
+
+// ## Replies
 
 type Reply<T, E> = given(T) | refused(E)
 
