@@ -80,12 +80,86 @@ test "nobody can tell what Bo's figures are before the reveal, not even the host
     home.ann.send(home.sealing([1150, 1000, 850]))
     _ = home.seen_by(home.ann)
     home.ann.send(Server.figures.take_back(home.id))
-
-    // The test can't make up this call by itself.
-    for person in outsiders {
-      _ = person.post_call(Server.reset.set_password("a-guess", "a-password"))
-    }
+    guess_reset_codes(outsiders)
   })
+}
+
+test "nor can anyone who has the link while a place is free, whatever they and the host then do"
+    with scenarios {
+  set_time_limit(5m)
+  ending = each(Ending.wait, :change_rent, :remove_bo, :delete)
+  two_worlds.run(play, worlds => {
+    home = Household.without_cy()
+    outsiders = [home.ann, home.cy, anonymous()]
+    _ = worlds.secretly_either(
+      owner: home.bo,
+      outsiders: outsiders,
+      () => home.bo.post_call(home.sealing([1150, 1000, 850])),
+      () => home.bo.post_call(home.sealing([0, 1, 2999])),
+    )
+
+    expect home.seen_by(home.bo).own_figures is not none
+    for person in outsiders {
+      expect person.post_call(Server.housemates.invitation(home.code)).status() == 200
+    }
+
+    // Cy comes in, is refused, guesses right in one world, and goes again.
+    _ = home.cy.send(Server.housemates.join(home.code))
+    expect home.cy.post_call(home.sealing([1150, 1000, 0])).status() == 400
+    home.cy.send(home.sealing([1150, 1000, 850]))
+    _ = home.cy.send(Server.houses.mine())
+    home.cy.send(Server.housemates.leave(home.id))
+
+    // Everyone who is in the house has now answered, but a room has nobody.
+    home.ann.send(home.sealing([1150, 1000, 850]))
+    renamed = Details { ..elm_street(), name: "Oak Lane" }
+    _ = home.ann.send(Server.houses.update(home.id, Edit.of(elm_street(), renamed)))
+    home.ann.send(Server.housemates.replace_link(home.id))
+    bo_id = home.seen_by(home.ann).housemates[1].id
+    match ending {
+      :wait => {}
+      :change_rent => {
+        var cheaper = copy renamed
+        cheaper.terms.total = 2000
+        _ = home.ann.send(Server.houses.update(home.id, Edit.of(renamed, cheaper)))
+      }
+      :remove_bo => home.ann.send(Server.housemates.remove(home.id, bo_id))
+      :delete => home.ann.send(Server.houses.delete(home.id))
+    }
+
+    guess_reset_codes(outsiders)
+  })
+}
+
+type Ending = wait | change_rent | remove_bo | delete
+
+test "after the reveal, a stranger or someone who left can't tell the figures or the result"
+    with scenarios {
+  set_time_limit(5m)
+  two_worlds.run(play, worlds => {
+    (home, di) = (Household.without_cy(), joined("Di"))
+    _ = di.send(Server.housemates.join(home.code))
+    di.send(Server.housemates.leave(home.id))
+    _ = home.cy.send(Server.housemates.join(home.code))
+    for person in [home.ann, home.cy] { person.send(home.sealing([1000, 1000, 1000])) }
+    outsiders = [di, joined("Mal"), anonymous()]
+    _ = worlds.secretly_either(
+      owner: home.bo,
+      outsiders: outsiders,
+      () => home.bo.post_call(home.sealing([1150, 1000, 850])),
+      () => home.bo.post_call(home.sealing([0, 1, 2999])),
+    )
+
+    expect home.seen_by(home.bo).outcome is not none
+    guess_reset_codes(outsiders)
+  })
+}
+
+// two_worlds can't make up this call by itself.
+fn guess_reset_codes(outsiders: [TestClient]) {
+  for person in outsiders {
+    _ = person.post_call(Server.reset.set_password("a-guess", "a-password"))
+  }
 }
 
 test "a stranger who knows a house's id can do nothing with it, before or after the reveal"
