@@ -93,6 +93,16 @@ pub fn no_stale_figures(before: State, after: State) -> Bool {
   })
 }
 
+// Only you can take your figures back, so the host can't clear them without a reason.
+pub fn figures_are_not_lost(before: State, after: State, user_id: Str) -> Bool {
+  after.answers.all_changes(before.answers, (key, _, new_answer) => {
+    (house_id, owner_id) = key
+    if new_answer is not none or owner_id == user_id { return true }
+    (some(was), some(now)) = (before.houses.get(house_id), after.houses.get(house_id)) else return true
+    now.details.terms != was.details.terms or not now.housemates.has(owner_id)
+  })
+}
+
 pub fn revealed_with_the_last_answer(before: State, after: State) -> Bool {
   is_not_early =
     after.outcomes.all_changes(before.outcomes, (id, _, _) => after.has_every_answer(id))

@@ -142,6 +142,12 @@ pub State is saved_state.Stored {
     )
     proved require kept_fresh
 
+    kept_sealed = tx.keeps_rule(
+      "figures stay while their terms and their owner do",
+      rules.figures_are_not_lost(before, after, tx.user_id),
+    )
+    proved require kept_sealed
+
     kept_timing = tx.keeps_rule(
       "the reveal comes with the last answer",
       rules.revealed_with_the_last_answer(before, after),

@@ -102,6 +102,14 @@ test "figures go when their terms or their owner do" {
   expect broken_rule("ann", db => edit_house(edit db, it => { it.details.name = "Oak" })) is none
   expect broken_rule("ann", db => edit_house(edit db, it => { it.details.terms.total = 9 })) == rule
   expect broken_rule("ann", db => db.houses.remove("elm")) == rule
+  without_bo = house_of(["ann", "cy"])
+  expect broken_rule_from(awaiting_cy(), "bo", db => db.houses.put("elm", without_bo)) == rule
+}
+
+test "figures stay while their terms and their owner do" {
+  expect broken_rule_from(awaiting_cy(), "bo", db => db.answers.remove(("elm", "bo"))) is none
+  expect broken_rule_from(awaiting_cy(), "ann", db => db.answers.remove(("elm", "bo")))
+    == "figures stay while their terms and their owner do"
 }
 
 // ## The reveal
