@@ -52,6 +52,13 @@ pub fn house(db: State, user_id: Str, id: Str, action: Action) -> House {
 
 // Returns the house that a link leads to, and its id. Once it's full, only its housemates get it.
 pub fn invited_house(db: State, user_id: Str, code: Str) -> (Text, House) {
+  claim if succeeds {
+    (found_id, found) = result
+    db.houses.get(found_id) == found
+      and found.invitation_code == code
+      and (found.housemates.has(user_id) or found.housemates.size < found.details.terms.rooms.size)
+  }
+
   (id, saved) = db.houses.find(it => it.invitation_code, code)
     else fail calls.not_found("That link no longer works. Ask your host for a new one.")
   if (saved.is_full() or db.is_revealed(id)) and not saved.housemates.has(user_id) {

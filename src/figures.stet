@@ -4,8 +4,10 @@ import server/backend { Tx }
 import server/private_rows { Private }
 import ../share/terms { Cents, Terms }
 import ./access
+import ./assignment { is_square }
 import ./split { fair_split }
 import ./state { Answer, Outcome, State }
+import ./validity { is_valid }
 
 const terms_changed = "The host has changed the rent or the rooms. Look again before you answer."
 
@@ -37,6 +39,11 @@ export mutation seal(
 
   db.answers.put((id, tx.user_id), Private(tx.user_id, Answer { figures }))
   if access.all_figures(db, id) is some(everyones) {
+    // So what `fair_split` requires can't stop the last answer.
+    prove if is_valid(old db) {
+      is_square(everyones) and everyones.all(row => row.sum() == house.details.terms.total.units)
+    }
+
     shares = fair_split(everyones, house.details.terms.total.units)
     db.outcomes.insert(id, Outcome { figures: everyones, split: shares, revealed_at: tx.now })
   }

@@ -21,6 +21,13 @@ export query invitation(user: User?, db: State, code: Text) -> Invitation by any
 
 // Returns the house's id. Joining twice does no harm.
 export mutation join(edit db: State, edit tx: Tx, code: Text) -> Text {
+  // It takes the house's current link, and puts the caller in.
+  claim if succeeds {
+    (old db).houses.get(result)?.invitation_code == code
+      and db.houses.get(result) is some(saved)
+      and saved.housemates.has(tx.user_id)
+  }
+
   (id, house) = access.invited_house(db, tx.user_id, code)
   if not house.housemates.has(tx.user_id) {
     db.houses.put(id, House { ..house, housemates: house.housemates + [tx.user_id] })

@@ -49,6 +49,11 @@ export query one(user: User, db: State, id: Text) -> HouseView {
       and are_shown(db, user, saved.housemates, result.housemates)
   }
 
+  // Only the host is sent the invitation link.
+  claim if succeeds and result.invitation_code is not none {
+    db.houses.get(id)?.host_id() == user.id
+  }
+
   // They're sent a result just when one is saved, with each share beside the right person.
   claim if succeeds {
     match (db.outcomes.get(id), result.outcome) {

@@ -98,7 +98,8 @@ pub fn figures_are_not_lost(before: State, after: State, user_id: Str) -> Bool {
   after.answers.all_changes(before.answers, (key, _, new_answer) => {
     (house_id, owner_id) = key
     if new_answer is not none or owner_id == user_id { return true }
-    (some(was), some(now)) = (before.houses.get(house_id), after.houses.get(house_id)) else return true
+    (some(was), some(now)) =
+      (before.houses.get(house_id), after.houses.get(house_id)) else return true
     now.details.terms != was.details.terms or not now.housemates.has(owner_id)
   })
 }

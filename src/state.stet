@@ -38,6 +38,11 @@ pub HouseIndexes is store.Indexes<Text, House> {
       @housemate.has(user_id) == ((old @housemate).has(user_id) or house.housemates.has(user_id))
     }
 
+    claim every code: Text {
+      @invitation_code.has(code)
+        == ((old @invitation_code).has(code) or code == house.invitation_code)
+    }
+
     @invitation_code.add_unique(house.invitation_code)
     for user_id in house.housemates { @housemate.add(user_id) }
   }
