@@ -166,9 +166,7 @@ pub fn leave_tells_nothing(edit worlds: Worlds, id: Text) -> ProofOnly<Bool> fai
   proved require worlds.start_alike()
   claim result
 
-  proof maps_go_by_entries()
   is_alike = worlds.change_alike((edit db, edit tx) => housemates.leave(edit db, edit tx, id))
-  prove identical(worlds.tx, worlds.other_tx)
   prove identical(worlds.db.houses.row(id), worlds.other.houses.row(id))
   prove identical(worlds.db.houses, worlds.other.houses)
   is_alike
@@ -179,10 +177,8 @@ pub fn remove_tells_nothing(edit worlds: Worlds, id: Text, user_id: Text) -> Pro
   proved require worlds.start_alike()
   claim result
 
-  proof maps_go_by_entries()
   is_alike =
     worlds.change_alike((edit db, edit tx) => housemates.remove(edit db, edit tx, id, user_id))
-  prove identical(worlds.tx, worlds.other_tx)
   prove identical(worlds.db.houses.row(id), worlds.other.houses.row(id))
   prove identical(worlds.db.houses, worlds.other.houses)
   is_alike
@@ -204,9 +200,10 @@ pub fn seal_tells_nothing(
   proved require worlds.start_alike()
   claim result
 
-  proof maps_go_by_entries()
   is_alike =
     worlds.change_alike((edit db, edit tx) => figures.seal(edit db, edit tx, id, seen, amounts))
+
+  // If this reveals some other house, it does so in both worlds, with the same result.
   prove if id != worlds.secret.house_id {
     worlds.db.is_revealed(id) == worlds.other.is_revealed(id)
   }
