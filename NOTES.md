@@ -13,10 +13,15 @@ The result:
 - My rent is my own figure for my room, less an equal part of the surplus, to the cent.
 - The rents add up exactly to the total.
 - I never pay more than I said my room was worth.
+- Every housemate is shown the whole result, with each share beside the right person.
+
+The people:
+- Nobody is in a house twice.
+- Housemates stay in the order that they joined, since ties and odd cents go by it. Someone who leaves and comes back goes last.
 
 The figures:
 - My figures cover every room, none is below zero, and they add up exactly to the total.
-- Only I can give my figures.
+- Only I can give my figures. Nobody else can clear them, except by removing me, changing the rent or the rooms, or deleting the house.
 - Until the reveal, nobody else can learn anything about my figures but that I've given them. That includes the host.
 - Nothing is revealed until every room has a housemate and all of them have answered, and the result is made from just those answers.
 - My figures are never used for a rent or for rooms other than the ones that I saw.
