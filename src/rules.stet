@@ -20,7 +20,11 @@ fn only_came_or_went(was: House, now: House, user_id: Str) -> Bool {
   was.details == now.details
     and was.invitation_code == now.invitation_code
     and was.terms_changed_at == now.terms_changed_at
-    and was.housemates.all(id => id == user_id or now.housemates.has(id))
+    and nobody_else_went(was, now, user_id)
+}
+
+fn nobody_else_went(was: House, now: House, user_id: Str) -> Bool {
+  was.housemates.all(id => id == user_id or now.housemates.has(id))
 }
 
 pub fn people_join_by_themselves(before: State, after: State, user_id: Str) -> Bool {
@@ -90,6 +94,15 @@ pub fn no_stale_figures(before: State, after: State) -> Bool {
           and now.details.terms == was.details.terms
           and now.housemates.has(user_id))
     })
+  })
+}
+
+// Figures that were sealed to wait for someone can't be opened by putting another in their place.
+pub fn no_figures_outlast_a_removal(before: State, after: State, user_id: Str) -> Bool {
+  after.houses.all_changes(before.houses, (id, old_house, new_house) => {
+    (some(was), some(now)) = (old_house, new_house) else return true
+    nobody_else_went(was, now, user_id)
+      or now.housemates.all(stayer => not after.has_answered(id, stayer))
   })
 }
 

@@ -147,6 +147,12 @@ pub State is saved_state.Stored {
     )
     proved require kept_fresh
 
+    kept_company = tx.keeps_rule(
+      "everyone's figures go when someone is removed",
+      rules.no_figures_outlast_a_removal(before, after, tx.user_id),
+    )
+    proved require kept_company
+
     kept_sealed = tx.keeps_rule(
       "figures stay while their terms and their owner do",
       rules.figures_are_not_lost(before, after, tx.user_id),

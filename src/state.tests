@@ -50,7 +50,7 @@ test "only its host can manage a house" {
   expect broken_rule("bo", db => edit_house(edit db, it => { it.details.name = "Mine" })) == rule
   expect broken_rule("bo", db => edit_house(edit db, it => { it.invitation_code = "" })) == rule
   expect broken_rule("cy", db => db.houses.put("elm", house_of(["ann", "cy"]))) == rule
-  expect broken_rule(each("ann", "bo"), db => db.houses.put("elm", house_of(["ann"]))) is none
+  expect broken_rule("bo", db => db.houses.put("elm", house_of(["ann"]))) is none
 }
 
 test "nobody is put in a house by someone else" {
@@ -104,6 +104,15 @@ test "figures go when their terms or their owner do" {
   expect broken_rule("ann", db => db.houses.remove("elm")) == rule
   without_bo = house_of(["ann", "cy"])
   expect broken_rule_from(awaiting_cy(), "bo", db => db.houses.put("elm", without_bo)) == rule
+}
+
+test "everyone's figures go when someone is removed" {
+  expect broken_rule("ann", db => db.houses.put("elm", house_of(["ann"])))
+    == "everyone's figures go when someone is removed"
+  expect broken_rule("ann", db => {
+    db.answers.remove(("elm", "ann"))
+    db.houses.put("elm", house_of(["ann"]))
+  }) is none
 }
 
 test "figures stay while their terms and their owner do" {
