@@ -21,10 +21,11 @@ The people:
 
 The figures:
 - My figures cover every room, none is below zero, and they add up exactly to the total.
-- Only I can give my figures. Nobody else can clear them, except by removing me, changing the rent or the rooms, or deleting the house.
+- Only I can give my figures. Nobody else can clear them, except by removing a housemate, changing the rent or the rooms, or deleting the house.
 - Until the reveal, nobody else can learn anything about my figures but that I've given them. That includes the host.
 - Nothing is revealed until every room has a housemate and all of them have answered, and the result is made from just those answers.
 - My figures are never used for a rent or for rooms other than the ones that I saw.
+- My figures never outlast a removal, even if they're on their way when it happens. So the host can't open them by putting someone else in a housemate's place.
 - After the reveal nothing changes: not a figure, a rent, a room or who is in the house.
 
 Who may see and do what:
@@ -43,8 +44,8 @@ Nobody is in charge of the site as a whole, so there's no admin who could look i
 - If the surplus doesn't divide evenly, those who joined last each get one cent more off.
 - Changing the rent, the currency or anything about the rooms clears everyone's figures. Renaming the house doesn't.
 - The host can't leave fewer rooms than there are housemates.
-- Someone who leaves or is removed loses their figures. The others keep theirs.
-- Removing a housemate replaces the invitation link, so that they can't come back with the old one.
+- Someone who leaves loses their figures. The others keep theirs.
+- Removing a housemate clears everyone's figures, and the page tells them why. It also replaces the invitation link, so that they can't come back with the old one.
 - A house can't be deleted after the reveal, since it's everyone's record. To try again, any housemate can set up a new house from its rooms.
 - The total is from 0.01 to 10,000,000, in a currency that has cents.
 - Two rooms in a house can't have the same name.

@@ -1,4 +1,4 @@
-import calls { Edit, Seen }
+import calls { Edit }
 import server/access_test { Customer }
 import server/request_search
 import server/scenarios { TestClient, anonymous }
@@ -6,7 +6,7 @@ import server/two_worlds
 import ../share/terms { Details }
 import ./account { joined }
 import ./figures
-import ./household { Household, code_of, elm_street }
+import ./household { Household, basis_of, code_of, elm_street }
 import ./main { play }
 import ./houses
 import ./housemates
@@ -39,7 +39,7 @@ fn set_up_house(name: Str) -> Customer {
   id = host.send(Server.houses.create(details))
   (housemate, leaver) = (joined("mate-{name}"), joined("left-{name}"))
   for person in [housemate, leaver] { _ = person.send(Server.housemates.join(code_of(host, id))) }
-  host.send(Server.figures.seal(id, Seen.of(details.terms), [150_000, 90_000, 60_000]))
+  host.send(Server.figures.seal(id, basis_of(host, id), [150_000, 90_000, 60_000]))
   settle_a_flat(host, housemate, details)
   leaver_id = host.send(Server.houses.one(id)).housemates[2].id
   Customer {
@@ -58,8 +58,8 @@ fn settle_a_flat(host: TestClient, housemate: TestClient, details: Details) {
   _ = housemate.send(Server.housemates.join(code_of(host, id)))
   host.send(Server.housemates.remove(id, host.send(Server.houses.one(id)).housemates[1].id))
   _ = housemate.send(Server.housemates.join(code_of(host, id)))
-  host.send(Server.figures.seal(id, Seen.of(flat.terms), [200_000, 100_000]))
-  housemate.send(Server.figures.seal(id, Seen.of(flat.terms), [160_001, 139_999]))
+  host.send(Server.figures.seal(id, basis_of(host, id), [200_000, 100_000]))
+  housemate.send(Server.figures.seal(id, basis_of(housemate, id), [160_001, 139_999]))
 }
 
 // This plays a scene twice, changing only Bo's figures, and fails if any route then sends one of

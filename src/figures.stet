@@ -2,7 +2,7 @@
 import calls { Seen }
 import server/backend { Tx }
 import server/private_rows { Private }
-import ../share/terms { Cents, Terms }
+import ../share/terms { Basis, Cents }
 import ./access
 import ./assignment { is_square }
 import ./split { fair_split }
@@ -10,13 +10,14 @@ import ./state { Answer, Outcome, State }
 import ./validity { is_valid }
 
 const terms_changed = "The host has changed the rent or the rooms. Look again before you answer."
+const someone_removed = "The host has removed a housemate. Look again before you answer."
 
-// `seen` is the rent and the rooms that the figures were meant for. They replace any earlier ones.
+// `seen` is what the figures were meant for. They replace any earlier ones.
 export mutation seal(
   edit db: State,
   edit tx: Tx,
   id: Text,
-  seen: Seen<Terms>,
+  seen: Seen<Basis>,
   figures: List<Cents>,
 ) {
   // It's refused only for a reason that NOTES.md gives, and always for those.
@@ -24,7 +25,8 @@ export mutation seal(
     == ((old db).houses.get(id) is some(saved)
       and saved.housemates.has(tx.user_id)
       and (old db).outcomes.get(id) is none
-      and seen.value == saved.details.terms
+      and seen.value.terms == saved.details.terms
+      and seen.value.last_removal_at == saved.last_removal_at
       and figures.size == saved.details.terms.rooms.size
       and figures.sum() == saved.details.terms.total.units)
 
@@ -32,7 +34,10 @@ export mutation seal(
   claim if succeeds { access.own_figures(db, tx.user_id, id) == figures }
 
   house = access.house(db, tx.user_id, id, :answer)
-  seen.check_unchanged(house.details.terms, message: terms_changed)
+  seen.check_unchanged(
+    Basis { terms: house.details.terms, last_removal_at: house.last_removal_at },
+    message: if seen.value.terms == house.details.terms { someone_removed } else { terms_changed },
+  )
   if not house.details.terms.is_divided_by(figures) {
     fail calls.invalid("Give a figure for each room, so that they add up to the total rent.")
   }

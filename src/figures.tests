@@ -40,16 +40,16 @@ test "a figure below zero is refused, even if they all make the total" {
     home = Household.full()
     for (figures, status) in [("[-100, 100, 300000]", 400), ("[0, 0, 300000]", 200)] {
       body: Text =
-        `{"id": "` + home.id + `", "seen": ` + terms_as_json + `, "figures": ` + figures + "}"
+        `{"id": "` + home.id + `", "seen": ` + basis_as_json + `, "figures": ` + figures + "}"
       expect home.bo.post("/_calls/figures/seal", body).status() == status
     }
   })
 }
 
-const terms_as_json = `{"total": 3000, "currency": "usd", "rooms": [`
+const basis_as_json = `{"terms": {"total": 3000, "currency": "usd", "rooms": [`
   + `{"id": 1, "name": "Attic", "note": "Skylight and its own shower"},`
   + `{"id": 2, "name": "Garden", "note": "Opens onto the patio, next to the kitchen"},`
-  + `{"id": 3, "name": "Box", "note": ""}]}`
+  + `{"id": 3, "name": "Box", "note": ""}]}}`
 
 test "someone who leaves loses their figures, and can't give more" {
   play(() => {

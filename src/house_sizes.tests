@@ -1,12 +1,11 @@
 // Houses of two, four and five at the reveal, since the other scenes all have three people. Each
 // amount here was worked out by hand.
-import calls { Seen }
 import test_tabs { css }
 import server/scenarios { TestClient }
 import ../share/terms { Cents, Details, Money, Rent, Room, Terms }
 import ./account { joined }
 import ./figures
-import ./household { code_of }
+import ./household { basis_of, code_of }
 import ./housemates
 import ./houses
 import ./main { play }
@@ -58,7 +57,7 @@ fn settle(parts: [Part]) -> (Text, List<TestClient>) {
 
   for position, person in reverse people {
     expect person.send(Server.houses.one(id)).outcome is none
-    person.send(Server.figures.seal(id, Seen.of(agreed), parts[position].says))
+    person.send(Server.figures.seal(id, basis_of(person, id), parts[position].says))
   }
 
   (id, people)

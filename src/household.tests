@@ -2,7 +2,7 @@
 import calls { ExportCall, Seen }
 import test_tabs { BrowserTab }
 import server/scenarios { TestClient }
-import ../share/terms { Cents, Details, Room, Terms }
+import ../share/terms { Basis, Cents, Details, Room, Terms }
 import ./account { joined }
 import ./figures
 import ./housemates
@@ -40,6 +40,12 @@ pub fn code_of(host: TestClient, id: Str) -> Text {
   host.send(Server.houses.one(id)).invitation_code else panic("a host is shown the link")
 }
 
+// What a page that's up to date would send with someone's figures.
+pub fn basis_of(person: TestClient, id: Str) -> Seen<Basis> {
+  house = person.send(Server.houses.one(id))
+  Seen.of(Basis { terms: house.details.terms, last_removal_at: house.last_removal_at })
+}
+
 pub fn Household.seen_by(self, person: TestClient) -> HouseView {
   person.send(Server.houses.one(@id))
 }
@@ -48,9 +54,13 @@ pub fn Household.names(self) -> List<Text> { @seen_by(@ann).housemates.map(perso
 
 pub fn Household.open(self, person: TestClient) -> BrowserTab { person.open_tab("/houses/{@id}") }
 
-// The call that seals these figures, which are in dollars.
+// The call that seals these figures, which are in dollars, if nobody has been removed.
 pub fn Household.sealing(self, dollars: [Int]) -> ExportCall<()> {
-  Server.figures.seal(@id, Seen.of(elm_street().terms), dollars.map(amount => Cents(amount * 100)))
+  Server.figures.seal(
+    @id,
+    Seen.of(Basis { terms: elm_street().terms }),
+    dollars.map(amount => Cents(amount * 100)),
+  )
 }
 
 // Ann does best in Garden, Bo in Box and Cy in Attic. That's worth 3,450, so each gets 150 off.

@@ -46,12 +46,15 @@ export mutation leave(edit db: State, edit tx: Tx, id: Text) {
   save_without(edit db, id, house, tx.user_id)
 }
 
-// This replaces the link too, or they could come straight back.
+// This replaces the link too, or they could come straight back. It clears everyone's figures, or
+// the host could open them by answering in that place from a second account.
 export mutation remove(edit db: State, edit tx: Tx, id: Text, user_id: Text) {
   house = access.house(db, tx.user_id, id, :manage)
   if user_id == house.host_id() { fail calls.invalid("The host can't be removed.") }
   if not house.housemates.has(user_id) { fail calls.not_found("They've already left the house.") }
-  save_without(edit db, id, House { ..house, invitation_code: tx.new_id() }, user_id)
+  _ = db.answers.remove_range(:under(id))
+  restarted = House { ..house, invitation_code: tx.new_id(), last_removal_at: tx.now }
+  save_without(edit db, id, restarted, user_id)
 }
 
 fn save_without(edit db: State, id: Str, house: House, user_id: Str) {

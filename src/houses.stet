@@ -18,6 +18,7 @@ pub data HouseView {
   key id: Text,
   details: Details,
   terms_changed_at: Moment?,
+  last_removal_at: Moment?,
   housemates: List<Housemate>,
   may_manage: Bool,
   may_leave: Bool,
@@ -70,6 +71,7 @@ export query one(user: User, db: State, id: Text) -> HouseView {
     id,
     details: house.details,
     terms_changed_at: house.terms_changed_at,
+    last_removal_at: house.last_removal_at,
     housemates,
     may_manage,
     may_leave: access.may(db, user.id, id, :leave),

@@ -20,6 +20,7 @@ fn only_came_or_went(was: House, now: House, user_id: Str) -> Bool {
   was.details == now.details
     and was.invitation_code == now.invitation_code
     and was.terms_changed_at == now.terms_changed_at
+    and was.last_removal_at == now.last_removal_at
     and nobody_else_went(was, now, user_id)
 }
 
@@ -65,7 +66,7 @@ fn has_repeat(ids: [Text]) -> Bool {
   false
 }
 
-// The host can clear someone's figures, by removing them or changing the terms.
+// The host can clear someone's figures, by removing a housemate or changing the terms.
 pub fn only_own_figures(before: State, after: State, user_id: Str) -> Bool {
   after.answers.all_changes(before.answers, (key, _, new_answer) => {
     (house_id, owner_id) = key
@@ -113,7 +114,7 @@ pub fn figures_are_not_lost(before: State, after: State, user_id: Str) -> Bool {
     if new_answer is not none or owner_id == user_id { return true }
     (some(was), some(now)) =
       (before.houses.get(house_id), after.houses.get(house_id)) else return true
-    now.details.terms != was.details.terms or not now.housemates.has(owner_id)
+    now.details.terms != was.details.terms or not nobody_else_went(was, now, user_id)
   })
 }
 

@@ -3,7 +3,7 @@
 import calls { Edit, Seen }
 import server/backend { Tx, User }
 import server/private_rows { Private }
-import ../share/terms { Cents, Details, Terms }
+import ../share/terms { Basis, Cents, Details }
 import ./account
 import ./figures
 import ./housemates
@@ -194,7 +194,7 @@ pub fn take_back_tells_nothing(edit worlds: Worlds, id: Text) -> ProofOnly<Bool>
 pub fn seal_tells_nothing(
   edit worlds: Worlds,
   id: Text,
-  seen: Seen<Terms>,
+  seen: Seen<Basis>,
   amounts: List<Cents>,
 ) -> ProofOnly<Bool> fails nothing {
   proved require worlds.start_alike()

@@ -18,6 +18,7 @@ pub data House {
   housemates: List<Text>,
   invitation_code: Text,
   terms_changed_at: Moment? = none,
+  last_removal_at: Moment? = none,
 } where 1 <= housemates.size <= details.terms.rooms.size
 
 // The rules and the mutations share the helpers in this file. So each that a rule calls has a

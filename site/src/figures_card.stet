@@ -3,7 +3,7 @@ import calls
 import icons { Icon }
 import locale
 import widgets/dialog
-import ../../share/terms { Cents }
+import ../../share/terms { Basis, Cents }
 import ../../src/figures
 import ../../src/houses { HouseView }
 import ./amounts { money }
@@ -12,7 +12,7 @@ import ./house_drawing { HouseDrawing }
 
 pub view FiguresCard(house: HouseView) {
   live terms = house.details.terms
-  live decision = calls.deciding_on(@terms)
+  live decision = calls.deciding_on(Basis { terms: @terms, last_removal_at: house.last_removal_at })
   var is_changing = false
 
   fn seal(amounts: List<Cents>) {
@@ -36,6 +36,11 @@ pub view FiguresCard(house: HouseView) {
       if house.own_figures is none and house.terms_changed_at is some(moment) {
         <p class="alert warning">
           "The rent or the rooms were changed on {locale.date_time(moment)}. That cleared any earlier figures."
+        </p>
+      }
+      if house.own_figures is none and house.last_removal_at is some(moment) {
+        <p class="alert warning">
+          "A housemate was removed on {locale.date_time(moment)}. That cleared any earlier figures."
         </p>
       }
       <FiguresForm

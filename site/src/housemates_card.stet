@@ -23,7 +23,7 @@ pub view HousematesCard(house: HouseView) {
 
 view HousemateRow(house: HouseView, person: Housemate) {
   fn remove() {
-    detail = "Any figures of theirs are deleted, and the invitation link is replaced."
+    detail = "This clears everyone's figures, and replaces the invitation link."
     if await dialog.confirm(
       "Remove {person.name}?",
       detail: detail,
