@@ -79,6 +79,15 @@ test "a stranger can't tell a house from one that doesn't exist" {
   })
 }
 
+test "one account can set up 200 houses and no more, so it can't fill the store" {
+  play(() => {
+    mal = joined("Mal")
+    for _ in 0..200 { _ = mal.send(Server.houses.create(elm_street())) }
+    expect mal.send(Server.houses.create(elm_street())) fails e and e.kind is :forbidden
+    _ = joined("Ann").send(Server.houses.create(elm_street()))
+  })
+}
+
 expect numbered(["Sam", "Bo", "sam", "Sam"]) == ["Sam", "Bo", "sam (2)", "Sam (3)"]
 
 // ## Editing and deleting
