@@ -2,7 +2,7 @@
 // `user_id` made, and looks only at the rows that differ.
 import ./access
 import ./split { Split, fair_split }
-import ./state { House, State }
+import ./state { House, State, max_houses_each }
 
 pub fn only_host_manages(before: State, after: State, user_id: Str) -> Bool {
   after.houses.all_changes(
@@ -32,6 +32,17 @@ pub fn people_join_by_themselves(before: State, after: State, user_id: Str) -> B
   after.houses.all_changes(before.houses, (_, old_house, new_house) => {
     now = new_house else return true
     now.housemates.all(id => id == user_id or (old_house is some(was) and was.housemates.has(id)))
+  })
+}
+
+// Every other row but a name belongs to a house, so this limits all that an account can save.
+pub fn nobody_enters_too_many(before: State, after: State) -> Bool {
+  after.houses.all_changes(before.houses, (_, old_house, new_house) => {
+    now = new_house else return true
+    now.housemates.all(id => {
+      (old_house is some(was) and was.housemates.has(id))
+        or after.houses.count_by(it => it.housemate, id) <= max_houses_each
+    })
   })
 }
 

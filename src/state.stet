@@ -9,6 +9,9 @@ import ./rules
 import ./split { Split }
 import ./validity
 
+// Far more than anyone needs. It keeps what one account can save to about a megabyte.
+pub const max_houses_each = 200
+
 pub type UserName = Text
   where not it.is_blank() and it.char_count() <= 40, "Enter a name of up to 40 characters."
 
@@ -123,6 +126,10 @@ pub State is saved_state.Stored {
       rules.people_join_by_themselves(before, after, tx.user_id),
     )
     proved require kept_joining
+
+    kept_quota =
+      tx.keeps_rule("nobody enters too many houses", rules.nobody_enters_too_many(before, after))
+    proved require kept_quota
 
     kept_order = tx.keeps_rule(
       "housemates stay in the order that they joined",

@@ -60,6 +60,20 @@ test "nobody is put in a house by someone else" {
     == "nobody is put in a house by someone else"
 }
 
+test "nobody enters too many houses" {
+  rule = "nobody enters too many houses"
+  var busy = sample_state()
+  for number in 1..200 {
+    busy.houses.put("{number}", House { ..house_of(["cy"]), invitation_code: "{number}" })
+  }
+
+  with_cy = house_of(["ann", "bo", "cy"])
+  expect broken_rule_from(busy, "cy", db => db.houses.put("elm", with_cy)) is none
+  busy.houses.put("200", House { ..house_of(["cy"]), invitation_code: "200" })
+  expect broken_rule_from(busy, "cy", db => db.houses.put("elm", with_cy)) == rule
+  expect broken_rule_from(busy, "cy", db => db.houses.put("oak", house_of(["cy"]))) == rule
+}
+
 test "nobody is in a house twice" {
   rule = "nobody is in a house twice"
   expect broken_rule("bo", db => db.houses.put("oak", house_of(["bo", "bo"]))) == rule
