@@ -47,6 +47,7 @@ Nobody is in charge of the site as a whole, so there's no admin who could look i
 - Someone who leaves loses their figures. The others keep theirs.
 - Removing a housemate clears everyone's figures, and the page tells them why. It also replaces the invitation link, so that they can't come back with the old one.
 - A house can't be deleted after the reveal, since it's everyone's record. To try again, any housemate can set up a new house from its rooms.
+- An account can be in up to 200 houses, including those that are decided.
 - The total is from 0.01 to 10,000,000, in a currency that has cents.
 - Two rooms in a house can't have the same name.
 - In the form, rooms that are left blank share what the others leave. Figures aren't kept on the device, so a reload loses any that aren't sealed.

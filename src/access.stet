@@ -3,7 +3,7 @@
 import calls
 import server/private_rows
 import ../share/terms { Cents }
-import ./state { House, State }
+import ./state { House, State, max_houses_each }
 
 // The houses that someone is in, newest first.
 pub fn own_house_ids(db: State, user_id: Str) -> List<Text> {
@@ -66,6 +66,12 @@ pub fn invited_house(db: State, user_id: Str, code: Str) -> (Text, House) {
   }
 
   (id, saved)
+}
+
+pub fn check_may_enter_another(db: State, user_id: Str) {
+  if db.houses.count_by(it => it.housemate, user_id) >= max_houses_each {
+    fail calls.forbidden("You can't be in more than {max_houses_each} houses.")
+  }
 }
 
 // ## Figures

@@ -30,6 +30,7 @@ export mutation join(edit db: State, edit tx: Tx, code: Text) -> Text {
 
   (id, house) = access.invited_house(db, tx.user_id, code)
   if not house.housemates.has(tx.user_id) {
+    access.check_may_enter_another(db, tx.user_id)
     db.houses.put(id, House { ..house, housemates: house.housemates + [tx.user_id] })
   }
 

@@ -2,7 +2,7 @@ import tasks
 import test_tabs { css, open_tab }
 import server/scenarios { anonymous, becomes_true }
 import ./account { join_by_form, joined }
-import ./household { Household, code_of }
+import ./household { Household, code_of, elm_street }
 import ./main { play }
 import ./houses
 
@@ -19,6 +19,22 @@ test "a link lets people in once each, until the house is full" {
     full = "That house is full. If you've already joined it, sign in to see it."
     expect joined("Di").send(Server.housemates.join(home.code)) fails e and e.message == full
     expect anonymous().send(Server.housemates.invitation(home.code)) fails e and e.message == full
+  })
+}
+
+test "someone who is in 200 houses can use them all, and can join another once they leave one" {
+  play(() => {
+    home = Household.without_cy()
+    for _ in 1..200 { _ = home.bo.send(Server.houses.create(elm_street())) }
+    other_id = home.cy.send(Server.houses.create(elm_street()))
+    join_other = Server.housemates.join(code_of(home.cy, other_id))
+    expect home.bo.send(join_other) fails e and e.message == "You can't be in more than 200 houses."
+
+    expect home.bo.send(Server.houses.mine()).size == 200
+    expect home.bo.send(Server.housemates.join(home.code)) == home.id
+    home.bo.send(home.sealing([1000, 1000, 1000]))
+    home.bo.send(Server.housemates.leave(home.id))
+    expect home.bo.send(join_other) == other_id
   })
 }
 

@@ -135,6 +135,7 @@ fn numbered(names: [Text]) -> List<Text> {
 
 // Returns the new house's id.
 export mutation create(edit db: State, edit tx: Tx, details: Details) -> Text {
+  access.check_may_enter_another(db, tx.user_id)
   check_rooms_differ(details.terms.rooms)
   id = tx.new_id()
   db.houses.insert(id, House { details, housemates: [tx.user_id], invitation_code: tx.new_id() })
