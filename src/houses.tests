@@ -88,7 +88,16 @@ test "one account can set up 200 houses and no more, so it can't fill the store"
   })
 }
 
+// ## Telling names apart
+
 expect numbered(["Sam", "Bo", "sam", "Sam"]) == ["Sam", "Bo", "sam (2)", "Sam (3)"]
+expect numbered(["Sam", "Sam (2)", "Sam"]) == ["Sam", "Sam (2)", "Sam (3)"]
+expect numbered(["Sam Lee", "Sam  Lee"]) == ["Sam Lee", "Sam  Lee (2)"]
+
+test "a doubled space doesn't make a different room" {
+  rooms = [Room { id: 1, name: "Back room" }, Room { id: 2, name: "Back  room" }]
+  expect check_rooms_differ(rooms) fails e and e.message == "That room is already listed."
+}
 
 // ## Editing and deleting
 
