@@ -99,6 +99,55 @@ test "a doubled space doesn't make a different room" {
   expect check_rooms_differ(rooms) fails e and e.message == "That room is already listed."
 }
 
+// Names are built from a few pieces, so that they often look alike.
+table Gap      | text: Str {
+  space        | " "
+  two_spaces   | "  "
+  no_break     | "\u{a0}"
+  line_break   | "\n"
+  nothing      | ""
+  zero_width   | "\u{200b}"
+  soft_hyphen  | "\u{ad}"
+  split_spaces | " \u{200e} "
+}
+
+table Ending | text: Str {
+  bare       | ""
+  lee        | "Lee"
+  loud_lee   | "LEE"
+  two        | "(2)"
+  three      | "(3)"
+}
+
+data DrawnName { gap: Gap, ending: Ending }
+
+fn DrawnName.typed(self) -> Text { "Sam{@gap.text}{@ending.text}" }
+
+// What a reader makes of those pieces on a page.
+fn as_read(name: Str) -> Text {
+  visible = name.replace("\u{200b}", "").replace("\u{ad}", "").replace("\u{200e}", "")
+  visible.replace("\u{a0}", " ").lower_ascii().words().list().join(" ")
+}
+
+test "housemates all read differently, and only a namesake is numbered" (drawn: [DrawnName; 5]) {
+  typed = drawn.map(name => name.typed())
+  shown = numbered(typed)
+  for position, name in typed {
+    earlier = shown[..position].map(other => as_read(other))
+    expect not earlier.has(as_read(shown[position]))
+    expect (shown[position] != name) == earlier.has(as_read(name))
+  }
+}
+
+test "rooms are refused just when two of them read the same" (drawn: [DrawnName; 3]) {
+  rooms = List.filled_by(drawn.size, id => Room { id, name: drawn[id].typed() })
+  if Set.of(rooms.map(room => as_read(room.name))).size == rooms.size {
+    check_rooms_differ(rooms)
+  } else {
+    expect check_rooms_differ(rooms) fails _
+  }
+}
+
 // ## Editing and deleting
 
 test "changing the rent or the rooms clears everyone's figures, but renaming the house doesn't" {
