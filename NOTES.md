@@ -52,3 +52,4 @@ Nobody is in charge of the site as a whole, so there's no admin who could look i
 - Two rooms in a house can't have the same name.
 - In the form, rooms that are left blank share what the others leave. Figures aren't kept on the device, so a reload loses any that aren't sealed.
 - Housemates who have the same name are numbered, as in "Sam" and "Sam (2)".
+- Names of rooms or of housemates count as the same if they differ only in case, in extra spaces or in invisible characters.

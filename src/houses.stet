@@ -124,13 +124,34 @@ fn describe(outcome: Outcome, housemates: [Housemate]) -> OutcomeView {
   OutcomeView { shares, revealed_at: outcome.revealed_at }
 }
 
-// Tells apart housemates who have the same name.
+// Tells apart housemates who have the same name. Someone may have a number in their own name, so
+// this takes the first that's free.
 fn numbered(names: [Text]) -> List<Text> {
-  keys = names.map(name => unicode.name_key(name))
-  List.filled_by(names.size, position => {
-    namesakes = keys[..position].count(key => key == keys[position])
-    if namesakes == 0 { names[position] } else { "{names[position]} ({namesakes + 1})" }
-  })
+  claim result.size == names.size
+  claim every position, name in names { result[position].starts_with(name) }
+
+  var shown = List<Text>(), taken = Set<Text>()
+  for name in names {
+    var label = copy name, number = 1
+    while not taken.add(visible_key(label)) {
+      number += 1
+      label = "{name} ({number})"
+    }
+
+    shown.push(label)
+  }
+
+  shown
+}
+
+// For comparing names as a page shows them: a run of spaces as one, and some characters not at all.
+fn visible_key(name: Str) -> Text {
+  var visible = ""
+  for char in name.chars {
+    if not unicode.is_default_ignorable(char) { visible.push_char(char) }
+  }
+
+  unicode.name_key(unicode.words(visible).join(" "))
 }
 
 // Returns the new house's id.
@@ -174,8 +195,8 @@ export mutation delete(edit db: State, edit tx: Tx, id: Text) {
 // People know a room by its name, so a result with two of the same would settle nothing.
 fn check_rooms_differ(rooms: [Room]) {
   for position, room in rooms {
-    name = unicode.name_key(room.name)
-    if rooms[..position].any(other => other.id == room.id or unicode.name_key(other.name) == name) {
+    name = visible_key(room.name)
+    if rooms[..position].any(other => other.id == room.id or visible_key(other.name) == name) {
       fail calls.invalid("That room is already listed.", field: "terms.rooms[{position}].name")
     }
   }
