@@ -12,6 +12,8 @@ import server/http
 import server/private_rows
 import server/saved_state
 import ./access
+import ./figures
+import ./houses
 import ./promises  // so that a release has to prove it
 import ./routes
 import ./secrecy  // so that a release has to prove it
@@ -19,6 +21,9 @@ import ./state { database }
 
 // No other code can look inside a sealed answer.
 claim never uses private_rows.read_as except [access.own_figures]
+
+// That reads anyone's, so only these may call it. Each query or mutation here is in secrecy.stet.
+claim never uses access.own_figures except [figures.seal, houses.one, state.State.rules]
 
 fn main() {
   system.private_file_modes()  // so that this machine's other users can't read what it saves
