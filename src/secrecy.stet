@@ -1,9 +1,10 @@
 // Proofs that sealed figures stay hidden. Each makes one call in two worlds, which differ only in
-// one person's figures. Nothing calls them.
+// what the caller mustn't learn. Nothing calls them.
 import calls { Edit, Seen }
 import server/backend { Tx, User }
 import server/private_rows { Private }
 import ../share/terms { Basis, Cents, Details }
+import ./access
 import ./account
 import ./figures
 import ./housemates
@@ -40,6 +41,32 @@ pub fn any_figures_will_do(edit db: State, secret: Secret, answer: Answer) -> Pr
 
 // ## Queries
 
+// Anyone who isn't in a house can't learn any of its figures, or their copy in the result. So here
+// the worlds may differ in all of those.
+pub spec fn differ_only_outside(viewer_id: Text?, db: State, other: State) -> Bool {
+  State { names, houses: homes, answers, outcomes } = db
+  identical(names, other.names)
+    and identical(homes, other.houses)
+    and every id: Text {
+      (outcomes.row(id) is none) == (other.outcomes.row(id) is none)
+    }
+    and every id: Text {
+      if is_in(viewer_id, db, id) { identical(outcomes.row(id), other.outcomes.row(id)) }
+    }
+    and every key: (Text, Text) {
+      if is_in(viewer_id, db, key.0) { identical(answers.row(key), other.answers.row(key)) }
+    }
+}
+
+spec fn is_in(viewer_id: Text?, db: State, id: Text) -> Bool {
+  viewer_id is some(user_id) and db.houses.row(id) is some(house) and house.housemates.has(user_id)
+}
+
+pub spec fn should_look_alike(viewer_id: Text?, secret: Secret, db: State, other: State) -> Bool {
+  (differ_only_in(secret, db, other) and viewer_id != secret.owner_id)
+    or differ_only_outside(viewer_id, db, other)
+}
+
 // Add a case for each new query.
 pub type Query =
   | my_name
@@ -49,7 +76,7 @@ pub type Query =
   | one(id: Text)
   | to_edit(id: Text)
 
-// Anyone but their owner, signed in or not, gets the same reply or the same refusal in both worlds.
+// The caller, signed in or not, gets the same reply or the same refusal in both worlds.
 pub fn no_query_tells(
   db: State,
   other: State,
@@ -57,7 +84,7 @@ pub fn no_query_tells(
   caller: User?,
   query: Query,
 ) -> ProofOnly<Bool> fails nothing {
-  proved require differ_only_in(secret, db, other) and caller?.id != secret.owner_id
+  proved require should_look_alike(caller?.id, secret, db, other)
   claim result
 
   match (query, caller) {
@@ -73,12 +100,30 @@ pub fn no_query_tells(
   }
 }
 
-// This is proved by itself, since it takes the longest search.
+// The list is proved a house at a time, since it's too large a search otherwise.
 fn lists_alike(db: State, other: State, secret: Secret, user: User) -> ProofOnly<Bool> {
-  proved require differ_only_in(secret, db, other) and user.id != secret.owner_id
+  proved require should_look_alike(user.id, secret, db, other)
   claim result
 
+  ids = access.own_house_ids(db, user.id)
+  for done, id in ids {
+    invariant every at in 0..done {
+      identical(houses.one(user, db, ids[at]), houses.one(user, other, ids[at]))
+    }
+
+    _ = shows_alike(db, other, secret, user, id) catch _ { return proof_only(false) }
+  }
+
   reads_alike(db, other, it => houses.mine(user, it))
+}
+
+fn shows_alike(db: State, other: State, secret: Secret, user: User, id: Text) -> ProofOnly<Bool> {
+  proved require should_look_alike(user.id, secret, db, other)
+  proved require is_in(user.id, db, id)
+  claim succeeds and identical(houses.one(user, db, id), houses.one(user, other, id))
+
+  (shown, other_shown) = (houses.one(user, db, id), houses.one(user, other, id))
+  proof_only(identical(shown, other_shown))
 }
 
 fn reads_alike<T, E>(db: State, other: State, query: fn(State) -> T fails E) -> ProofOnly<Bool> {
