@@ -50,6 +50,13 @@ export mutation leave(edit db: State, edit tx: Tx, id: Text) {
 // This replaces the link too, or they could come straight back. It clears everyone's figures, or
 // the host could open them by answering in that place from a second account.
 export mutation remove(edit db: State, edit tx: Tx, id: Text, user_id: Text) {
+  // They're out, and its time is saved, by which `seal` knows figures that were sent before it.
+  claim if succeeds {
+    db.houses.get(id) is some(saved)
+      and not saved.housemates.has(user_id)
+      and saved.last_removal_at == tx.now
+  }
+
   house = access.house(db, tx.user_id, id, :manage)
   if user_id == house.host_id() { fail calls.invalid("The host can't be removed.") }
   if not house.housemates.has(user_id) { fail calls.not_found("They've already left the house.") }

@@ -50,6 +50,13 @@ export query one(user: User, db: State, id: Text) -> HouseView {
       and are_shown(db, user, saved.housemates, result.housemates)
   }
 
+  // They're told truly who has answered, which the page goes by to warn the last of the reveal.
+  claim if succeeds {
+    every person in result.housemates {
+      person.has_answered == (db.answers.get((id, person.id)) is not none)
+    }
+  }
+
   // Only the host is sent the invitation link.
   claim if succeeds and result.invitation_code is not none {
     db.houses.get(id)?.host_id() == user.id
