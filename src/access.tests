@@ -1,10 +1,10 @@
 import calls { Edit }
 import server/access_test { Customer }
 import server/request_search
-import server/scenarios { TestClient, anonymous }
+import server/scenarios { TestClient, anonymous, checkpoint }
 import server/two_worlds
 import ../share/terms { Details }
-import ./account { joined }
+import ./account { joined, mailed_code }
 import ./figures
 import ./household { Household, basis_of, code_of, elm_street }
 import ./main { play }
@@ -80,7 +80,7 @@ test "nobody can tell what Bo's figures are before the reveal, not even the host
     home.ann.send(home.sealing([1150, 1000, 850]))
     _ = home.seen_by(home.ann)
     home.ann.send(Server.figures.take_back(home.id))
-    guess_reset_codes(outsiders)
+    reset_passwords(outsiders)
   })
 }
 
@@ -127,7 +127,7 @@ test "nor can anyone who has the link while a place is free, whatever they and t
       :delete => home.ann.send(Server.houses.delete(home.id))
     }
 
-    guess_reset_codes(outsiders)
+    reset_passwords(outsiders)
   })
 }
 
@@ -151,15 +151,19 @@ test "after the reveal, a stranger or someone who left can't tell the figures or
     )
 
     expect home.seen_by(home.bo).outcome is not none
-    guess_reset_codes(outsiders)
+    reset_passwords(outsiders)
   })
 }
 
-// two_worlds can't make up this call by itself.
-fn guess_reset_codes(outsiders: [TestClient]) {
+// two_worlds can't make up this call by itself. Each guesses a code, and then one has a real one.
+fn reset_passwords(outsiders: [TestClient]) {
   for person in outsiders {
     _ = person.post_call(Server.reset.set_password("a-guess", "a-password"))
   }
+
+  (_, since) = (joined("flo"), checkpoint())
+  outsiders[0].send(Server.reset.send_link("flo@example.com"))
+  outsiders[0].send(Server.reset.set_password(mailed_code("flo", since), "another-password"))
 }
 
 test "a stranger who knows a house's id can do nothing with it, before or after the reveal"
