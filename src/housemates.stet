@@ -44,7 +44,8 @@ export mutation replace_link(edit db: State, edit tx: Tx, id: Text) {
 
 export mutation leave(edit db: State, edit tx: Tx, id: Text) {
   house = access.house(db, tx.user_id, id, :leave)
-  save_without(edit db, id, house, tx.user_id)
+  db.answers.remove((id, tx.user_id))
+  db.houses.put(id, House { ..house, housemates: others_in(house, tx.user_id) })
 }
 
 // This replaces the link too, or they could come straight back. It clears everyone's figures, or
@@ -61,14 +62,14 @@ export mutation remove(edit db: State, edit tx: Tx, id: Text, user_id: Text) {
   if user_id == house.host_id() { fail calls.invalid("The host can't be removed.") }
   if not house.housemates.has(user_id) { fail calls.not_found("They've already left the house.") }
   _ = db.answers.remove_range(:under(id))
-  restarted = House { ..house, invitation_code: tx.new_id(), last_removal_at: tx.now }
-  save_without(edit db, id, restarted, user_id)
-}
-
-fn save_without(edit db: State, id: Str, house: House, user_id: Str) {
-  db.answers.remove((id, user_id))
   db.houses.put(id, House {
     ..house,
-    housemates: house.housemates.filter(other => other != user_id),
+    housemates: others_in(house, user_id),
+    invitation_code: tx.new_id(),
+    last_removal_at: tx.now,
   })
+}
+
+fn others_in(house: House, user_id: Str) -> List<Text> {
+  house.housemates.filter(other => other != user_id)
 }
