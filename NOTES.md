@@ -5,7 +5,9 @@
 2. **Who starts the reveal?** "Once all have answered, the app picks" is taken at its word: the last answer reveals everything, and there's no button for the host.
 3. **Can there be more bedrooms than people, or fewer?** No. Each housemate gets one room, so a house has 2 to 5 bedrooms and waits for as many people. A couple answers as one.
 4. **Does the reveal show every figure, or only the winning ones?** Every figure, to the housemates alone, so that each of them can check the result.
-5. **Should housemates have to approve one another?** They don't. People can answer before the house is full, and whoever then joins by the link sees their figures at the reveal. Anyone who is wary can wait to answer, or take their figures back.
+5. **Should housemates have to approve one another? Please decide this before a release.** They don't. People can answer while a place is free, and their figures stay if someone leaves. Whoever takes that place by the link can bring the reveal. So a host with a second account can read those figures, and use them in a new round. The alternative is that answers count only for a full house, and that any change of people clears them. Nobody could then answer early, and anyone with the link could clear them all by joining and leaving.
+6. **Should housemates see each other's email addresses?** They see only the names that people gave themselves, so they can't tell the real Cy from a second account called Cy. Addresses would show that, but would go to anyone who joins.
+7. **Is it all right that someone may prefer another's room at its rent, or gain by shading their figures?** The spec's sum allows both, and is kept. If Bo says 1,500 for each of two rooms, Ann pays 1,750 for the first by saying 2,000, but only 1,501 by saying 1,502.
 
 ## Rules that must always hold
 The result:
@@ -25,7 +27,7 @@ The figures:
 - Until the reveal, nobody else can learn anything about my figures but that I've given them. That includes the host.
 - Nothing is revealed until every room has a housemate and all of them have answered, and the result is made from just those answers.
 - My figures are never used for a rent or for rooms other than the ones that I saw.
-- My figures never outlast a removal, even if they're on their way when it happens. So the host can't open them by putting someone else in a housemate's place.
+- My figures never outlast a removal, even if they're on their way when it happens. So the host can't open them by removing a housemate and answering in their place.
 - After the reveal nothing changes: not a figure, a rent, a room or who is in the house.
 
 Who may see and do what:

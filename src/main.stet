@@ -40,6 +40,7 @@ fn main() {
     cores.each(config.core_count(port), _ => {
       // Replies aren't compressed. They have the host's words beside a housemate's figures, so a
       // host on the same network could otherwise guess at those from each reply's size.
+      // `public_page` does compress a document, but not its data if another page asked for it.
       http.serve(
         host,
         port,
