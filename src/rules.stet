@@ -129,6 +129,23 @@ pub fn figures_are_not_lost(before: State, after: State, user_id: Str) -> Bool {
   })
 }
 
+pub fn only_own_confirmation(before: State, after: State, user_id: Str) -> Bool {
+  after.confirmations.all_changes(
+    before.confirmations,
+    (key, _, new_confirmation) => new_confirmation is none or key.1 == user_id,
+  )
+}
+
+// This reads the rows itself, so that it shares no mistake with the code that decides on a reveal.
+pub fn revealed_only_with_consent(before: State, after: State) -> Bool {
+  after.outcomes.all_changes(before.outcomes, (id, _, _) => {
+    house = after.houses.get(id) else return false
+    house.housemates.all(owner_id => {
+      after.confirmations.get((id, owner_id))?.housemates == house.housemates
+    })
+  })
+}
+
 pub fn revealed_with_the_last_answer(before: State, after: State) -> Bool {
   is_not_early =
     after.outcomes.all_changes(before.outcomes, (id, _, _) => after.has_every_answer(id))

@@ -16,9 +16,11 @@ pub data Secret { house_id: Text, owner_id: Text }
 
 // Others may know that the answer has been given, so it's in both worlds or in neither.
 pub spec fn differ_only_in(secret: Secret, db: State, other: State) -> Bool {
-  State { names, houses: homes, answers, outcomes } = db  // A new table has to be listed here.
+  // A new table has to be listed here.
+  State { names, houses: homes, answers, confirmations, outcomes } = db
   identical(names, other.names)
     and identical(homes, other.houses)
+    and identical(confirmations, other.confirmations)
     and identical(outcomes, other.outcomes)
     and every key: (Text, Text) {
       if key == (secret.house_id, secret.owner_id) {
@@ -44,9 +46,10 @@ pub fn any_figures_will_do(edit db: State, secret: Secret, answer: Answer) -> Pr
 // Anyone who isn't in a house can't learn any of its figures, or their copy in the result. So here
 // the worlds may differ in all of those.
 pub spec fn differ_only_outside(viewer_id: Text?, db: State, other: State) -> Bool {
-  State { names, houses: homes, answers, outcomes } = db
+  State { names, houses: homes, answers, confirmations, outcomes } = db
   identical(names, other.names)
     and identical(homes, other.houses)
+    and identical(confirmations, other.confirmations)
     and every id: Text {
       (outcomes.row(id) is none) == (other.outcomes.row(id) is none)
     }

@@ -55,6 +55,9 @@ pub HouseIndexes is store.Indexes<Text, House> {
 // What each room is worth to one housemate.
 pub data Answer { figures: List<Cents> }
 
+// The people to whom one housemate has agreed to open their figures, by user id.
+pub data Confirmation { housemates: List<Text> }
+
 // What the reveal shows. `figures` has each housemate's answer, in the order that they joined.
 pub data Outcome { figures: List<List<Cents>>, split: Split, revealed_at: Moment }
 
@@ -65,6 +68,8 @@ pub type State {
 
   // By house id and user id.
   pub answers: store.Table<(Text, Text), Private<Answer>> = store.Table(),
+  pub confirmations: store.Table<(Text, Text), Confirmation> = store.Table(),
+
   pub outcomes: store.Table<Text, Outcome> = store.Table(),  // by house id
 }
 
@@ -106,7 +111,7 @@ pub State is saved_state.Stored {
   // This runs after every change, whichever mutation made it. If a rule is broken, nothing is
   // saved.
   fn rules(before: State, after: State, edit tx: saved_state.Tx) {
-    State { names, houses: _, answers: _, outcomes: _ } = after
+    State { names, houses: _, answers: _, confirmations: _, outcomes: _ } = after
 
     only_own_name = names.all_changes(before.names, (user_id, _, _) => user_id == tx.user_id)
     tx.guard_rule("nobody can set someone else's name", only_own_name)
@@ -166,6 +171,18 @@ pub State is saved_state.Stored {
       rules.figures_are_not_lost(before, after, tx.user_id),
     )
     proved require kept_sealed
+
+    kept_own_confirmation = tx.keeps_rule(
+      "only you can confirm for yourself",
+      rules.only_own_confirmation(before, after, tx.user_id),
+    )
+    proved require kept_own_confirmation
+
+    kept_consent = tx.keeps_rule(
+      "figures are revealed only to the people whom their owner confirmed",
+      rules.revealed_only_with_consent(before, after),
+    )
+    proved require kept_consent
 
     kept_timing = tx.keeps_rule(
       "the reveal comes with the last answer",
