@@ -83,16 +83,16 @@ pub fn own_figures(db: State, user_id: Str, house_id: Str) -> List<Cents>? {
   sealed.read(private_rows.read_as(user_id))?.figures
 }
 
-// Everyone's figures, in the order that they joined. There are none until the last has answered.
+// Everyone's figures, in the order that they joined. There are none until the last has confirmed.
 pub fn all_figures(db: State, house_id: Str) -> List<List<Cents>>? {
-  claim (result is not none) == db.has_every_answer(house_id)
+  claim (result is not none) == db.is_everyone_ready(house_id)
   claim if result is some(everyones) and db.houses.get(house_id) is some(saved) {
     everyones.size == saved.housemates.size and every position, user_id in saved.housemates {
       own_figures(db, user_id, house_id) == everyones[position]
     }
   }
 
-  if not db.has_every_answer(house_id) { return none }
+  if not db.is_everyone_ready(house_id) { return none }
   (try db.houses.get(house_id)).housemates.map(user_id => {
     own_figures(db, user_id, house_id) else panic("an answer is kept under its owner's id")
   })

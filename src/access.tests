@@ -6,7 +6,7 @@ import server/two_worlds
 import ../share/terms { Details }
 import ./account { joined, mailed_code }
 import ./figures
-import ./household { Household, basis_of, code_of, elm_street }
+import ./household { Household, code_of, elm_street, ids_in, seal_in }
 import ./main { play }
 import ./houses
 import ./housemates
@@ -39,7 +39,7 @@ fn set_up_house(name: Str) -> Customer {
   id = host.send(Server.houses.create(details))
   (housemate, leaver) = (joined("mate-{name}"), joined("left-{name}"))
   for person in [housemate, leaver] { _ = person.send(Server.housemates.join(code_of(host, id))) }
-  host.send(Server.figures.seal(id, basis_of(host, id), [150_000, 90_000, 60_000]))
+  seal_in(host, id, [150_000, 90_000, 60_000])
   settle_a_flat(host, housemate, details)
   leaver_id = host.send(Server.houses.one(id)).housemates[2].id
   Customer {
@@ -49,7 +49,8 @@ fn set_up_house(name: Str) -> Customer {
   }
 }
 
-// Takes a second house through an edit, a removal and the reveal, which chance would seldom reach.
+// Takes a second house through an edit, a removal, a confirmation and the reveal, which chance
+// would seldom reach.
 fn settle_a_flat(host: TestClient, housemate: TestClient, details: Details) {
   id = host.send(Server.houses.create(details))
   var flat = copy details
@@ -57,9 +58,10 @@ fn settle_a_flat(host: TestClient, housemate: TestClient, details: Details) {
   _ = host.send(Server.houses.update(id, Edit.of(details, flat)))
   _ = housemate.send(Server.housemates.join(code_of(host, id)))
   host.send(Server.housemates.remove(id, host.send(Server.houses.one(id)).housemates[1].id))
+  seal_in(host, id, [200_000, 100_000])
   _ = housemate.send(Server.housemates.join(code_of(host, id)))
-  host.send(Server.figures.seal(id, basis_of(host, id), [200_000, 100_000]))
-  housemate.send(Server.figures.seal(id, basis_of(housemate, id), [160_001, 139_999]))
+  host.send(Server.figures.confirm(id, ids_in(host, id)))
+  seal_in(housemate, id, [160_001, 139_999])
 }
 
 // This plays a scene twice, changing only Bo's figures, and fails if any route then sends one of
@@ -79,6 +81,7 @@ test "nobody can tell what Bo's figures are before the reveal, not even the host
     // Ann guesses right in one world. She takes that back, or Cy's answer would bring the reveal.
     home.ann.send(home.sealing([1150, 1000, 850]))
     _ = home.seen_by(home.ann)
+    for person in outsiders { _ = person.post_call(home.confirming()) }
     home.ann.send(Server.figures.take_back(home.id))
     reset_passwords(outsiders)
   })
@@ -103,10 +106,13 @@ test "nor can anyone who has the link while a place is free, whatever they and t
       expect person.post_call(Server.housemates.invitation(home.code)).status() == 200
     }
 
-    // Cy comes in, is refused, guesses right in one world, and goes again.
+    // Cy comes in, is refused, guesses right in one world, and goes again. In between, the house
+    // lacks only Bo's confirmation.
     _ = home.cy.send(Server.housemates.join(home.code))
     expect home.cy.post_call(home.sealing([1150, 1000, 0])).status() == 400
     home.cy.send(home.sealing([1150, 1000, 850]))
+    home.ann.send(home.sealing([1000, 1000, 1000]))
+    for person in outsiders { _ = person.post_call(home.confirming()) }
     _ = home.cy.send(Server.houses.mine())
     home.cy.send(Server.housemates.leave(home.id))
 
@@ -181,6 +187,7 @@ test "a stranger who knows a house's id can do nothing with it, before or after 
       mal.post_call(Server.housemates.remove(home.id, before.housemates[1].id)),
       mal.post_call(Server.housemates.replace_link(home.id)),
       mal.post_call(home.sealing([1000, 1000, 1000])),
+      mal.post_call(home.confirming()),
       mal.post_call(Server.figures.take_back(home.id)),
     ]
     expect replies.all(reply => reply.status() == 404) and home.seen_by(home.ann) == before

@@ -1,4 +1,5 @@
-// Giving one's figures, and taking them back. The last answer brings the reveal.
+// Giving one's figures, confirming who may see them, and taking them back. The last confirmation
+// brings the reveal.
 import calls { Seen }
 import server/backend { Tx }
 import server/private_rows { Private }
@@ -6,18 +7,21 @@ import ../share/terms { Basis, Cents }
 import ./access
 import ./assignment { is_square }
 import ./split { fair_split }
-import ./state { Answer, Outcome, State }
-import ./validity { is_valid }
+import ./state { Answer, Confirmation, House, Outcome, State }
+import ./validity { has_valid_answers }
 
 const terms_changed = "The host has changed the rent or the rooms. Look again before you answer."
 const someone_removed = "The host has removed a housemate. Look again before you answer."
+const people_changed = "The people in the house have changed. Look again before you confirm."
 
-// `seen` is what the figures were meant for. They replace any earlier ones.
+// `seen` is what the figures were meant for. They replace any earlier ones, and are confirmed if
+// `shown_ids`, the people on the sender's page, are the full house.
 export mutation seal(
   edit db: State,
   edit tx: Tx,
   id: Text,
   seen: Seen<Basis>,
+  shown_ids: List<Text>,
   figures: List<Cents>,
 ) {
   // It's refused only for a reason that NOTES.md gives, and always for those.
@@ -33,6 +37,12 @@ export mutation seal(
   // What's sealed is what was sent.
   claim if succeeds { access.own_figures(db, tx.user_id, id) == figures }
 
+  // It confirms just when its sender was shown the full house.
+  claim if succeeds and db.houses.get(id) is some(saved) {
+    db.has_confirmed(id, tx.user_id)
+      == (saved.housemates.size == saved.details.terms.rooms.size and saved.has_just(shown_ids))
+  }
+
   house = access.house(db, tx.user_id, id, :answer)
   seen.check_unchanged(
     Basis { terms: house.details.terms, last_removal_at: house.last_removal_at },
@@ -43,15 +53,50 @@ export mutation seal(
   }
 
   db.answers.put((id, tx.user_id), Private(tx.user_id, Answer { figures }))
-  if access.all_figures(db, id) is some(everyones) {
-    // So what `fair_split` requires can't stop the last answer.
-    prove if is_valid(old db) {
-      is_square(everyones) and everyones.all(row => row.sum() == house.details.terms.total.units)
-    }
-
-    shares = fair_split(everyones, house.details.terms.total.units)
-    db.outcomes.insert(id, Outcome { figures: everyones, split: shares, revealed_at: tx.now })
+  if house.is_full() and house.has_just(shown_ids) {
+    save_confirmation(edit db, tx, id, house)
+  } else {
+    db.confirmations.remove((id, tx.user_id))
   }
+}
+
+// Agrees to open one's sealed figures to `shown_ids`, the people on the sender's page.
+export mutation confirm(edit db: State, edit tx: Tx, id: Text, shown_ids: List<Text>) {
+  claim succeeds
+    == ((old db).houses.get(id) is some(saved)
+      and saved.housemates.has(tx.user_id)
+      and (old db).outcomes.get(id) is none
+      and saved.has_just(shown_ids)
+      and saved.housemates.size == saved.details.terms.rooms.size
+      and (old db).answers.get((id, tx.user_id)) is not none)
+  claim if succeeds { db.has_confirmed(id, tx.user_id) }
+  claim identical(db.answers, (old db).answers) and identical(db.houses, (old db).houses)
+
+  house = access.house(db, tx.user_id, id, :answer)
+  if not house.has_just(shown_ids) { fail calls.invalid(people_changed) }
+  if not house.is_full() {
+    fail calls.invalid("You can't confirm while a place is free.")
+  }
+
+  if not db.has_answered(id, tx.user_id) {
+    fail calls.invalid("You can't confirm until you've sealed your figures.")
+  }
+
+  save_confirmation(edit db, tx, id, house)
+}
+
+// If it's the last, this saves the result too.
+fn save_confirmation(edit db: State, tx: Tx, id: Str, house: House) {
+  db.confirmations.put((id, tx.user_id), Confirmation { housemates: house.housemates })
+  everyones = access.all_figures(db, id) else return
+
+  // So what `fair_split` requires can't stop the last confirmation.
+  prove if has_valid_answers(old db) and db.houses.get(id) == house {
+    is_square(everyones) and everyones.all(row => row.sum() == house.details.terms.total.units)
+  }
+
+  shares = fair_split(everyones, house.details.terms.total.units)
+  db.outcomes.insert(id, Outcome { figures: everyones, split: shares, revealed_at: tx.now })
 }
 
 export mutation take_back(edit db: State, edit tx: Tx, id: Text) {
@@ -59,8 +104,11 @@ export mutation take_back(edit db: State, edit tx: Tx, id: Text) {
     == ((old db).houses.get(id) is some(saved)
       and saved.housemates.has(tx.user_id)
       and (old db).outcomes.get(id) is none)
-  claim if succeeds { db.answers.get((id, tx.user_id)) is none }
+  claim if succeeds {
+    db.answers.get((id, tx.user_id)) is none and not db.has_confirmed(id, tx.user_id)
+  }
 
   _ = access.house(db, tx.user_id, id, :answer)
   db.answers.remove((id, tx.user_id))
+  db.confirmations.remove((id, tx.user_id))
 }

@@ -39,8 +39,13 @@ test "a figure below zero is refused, even if they all make the total" {
   play(() => {
     home = Household.full()
     for (figures, status) in [("[-100, 100, 300000]", 400), ("[0, 0, 300000]", 200)] {
-      body: Text =
-        `{"id": "` + home.id + `", "seen": ` + basis_as_json + `, "figures": ` + figures + "}"
+      body: Text = `{"id": "`
+        + home.id
+        + `", "seen": `
+        + basis_as_json
+        + `, "shown_ids": [], "figures": `
+        + figures
+        + "}"
       expect home.bo.post("/_calls/figures/seal", body).status() == status
     }
   })

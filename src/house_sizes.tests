@@ -4,8 +4,7 @@ import test_tabs { css }
 import server/scenarios { TestClient }
 import ../share/terms { Cents, Details, Money, Rent, Room, Terms }
 import ./account { joined }
-import ./figures
-import ./household { basis_of, code_of }
+import ./household { code_of, seal_in }
 import ./housemates
 import ./houses
 import ./main { play }
@@ -57,7 +56,7 @@ fn settle(parts: [Part]) -> (Text, List<TestClient>) {
 
   for position, person in reverse people {
     expect person.send(Server.houses.one(id)).outcome is none
-    person.send(Server.figures.seal(id, basis_of(person, id), parts[position].says))
+    seal_in(person, id, parts[position].says)
   }
 
   (id, people)

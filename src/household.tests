@@ -41,9 +41,19 @@ pub fn code_of(host: TestClient, id: Str) -> Text {
 }
 
 // What a page that's up to date would send with someone's figures.
-pub fn basis_of(person: TestClient, id: Str) -> Seen<Basis> {
+fn basis_of(person: TestClient, id: Str) -> Seen<Basis> {
   house = person.send(Server.houses.one(id))
   Seen.of(Basis { terms: house.details.terms, last_removal_at: house.last_removal_at })
+}
+
+// The people whom a page that's up to date would show.
+pub fn ids_in(person: TestClient, id: Str) -> List<Text> {
+  person.send(Server.houses.one(id)).housemates.map(housemate => housemate.id)
+}
+
+// Seals these figures as such a page would.
+pub fn seal_in(person: TestClient, id: Str, cents: List<Cents>) {
+  person.send(Server.figures.seal(id, basis_of(person, id), ids_in(person, id), cents))
 }
 
 pub fn Household.seen_by(self, person: TestClient) -> HouseView {
@@ -59,8 +69,14 @@ pub fn Household.sealing(self, dollars: [Int]) -> ExportCall<()> {
   Server.figures.seal(
     @id,
     Seen.of(Basis { terms: elm_street().terms }),
+    ids_in(@ann, @id),
     dollars.map(amount => Cents(amount * 100)),
   )
+}
+
+// The call that confirms the people who are in the house now.
+pub fn Household.confirming(self) -> ExportCall<()> {
+  Server.figures.confirm(@id, ids_in(@ann, @id))
 }
 
 // Ann does best in Garden, Bo in Box and Cy in Attic. That's worth 3,450, so each gets 150 off.
@@ -70,6 +86,10 @@ pub const cys_figures = [1400, 1000, 600]
 
 pub fn Household.who_has_answered(self) -> List<Text> {
   @seen_by(@ann).housemates.filter(person => person.has_answered).map(person => person.name)
+}
+
+pub fn Household.who_is_ready(self) -> List<Text> {
+  @seen_by(@ann).housemates.filter(person => person.has_confirmed).map(person => person.name)
 }
 
 // Everyone has joined, and only Cy hasn't answered.

@@ -45,6 +45,7 @@ export mutation replace_link(edit db: State, edit tx: Tx, id: Text) {
 export mutation leave(edit db: State, edit tx: Tx, id: Text) {
   house = access.house(db, tx.user_id, id, :leave)
   db.answers.remove((id, tx.user_id))
+  _ = db.confirmations.remove_range(:under(id))
   db.houses.put(id, House { ..house, housemates: others_in(house, tx.user_id) })
 }
 
@@ -62,6 +63,7 @@ export mutation remove(edit db: State, edit tx: Tx, id: Text, user_id: Text) {
   if user_id == house.host_id() { fail calls.invalid("The host can't be removed.") }
   if not house.housemates.has(user_id) { fail calls.not_found("They've already left the house.") }
   _ = db.answers.remove_range(:under(id))
+  _ = db.confirmations.remove_range(:under(id))
   db.houses.put(id, House {
     ..house,
     housemates: others_in(house, user_id),

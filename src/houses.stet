@@ -7,7 +7,14 @@ import ./access
 import ./account
 import ./state { House, Outcome, State }
 
-pub data Housemate { key id: Text, name: Text, is_host: Bool, is_you: Bool, has_answered: Bool }
+pub data Housemate {
+  key id: Text,
+  name: Text,
+  is_host: Bool,
+  is_you: Bool,
+  has_answered: Bool,
+  has_confirmed: Bool,
+}
 
 // One housemate's part of the result. `room` is a position in the house's list of rooms.
 pub data Share { person: Housemate, figures: List<Cents>, room: Int, rent: Int }
@@ -50,10 +57,11 @@ export query one(user: User, db: State, id: Text) -> HouseView {
       and are_shown(db, user, saved.housemates, result.housemates)
   }
 
-  // They're told truly who has answered, which the page goes by to warn the last of the reveal.
+  // They're told truly who has answered and confirmed, by which the page warns of the reveal.
   claim if succeeds {
     every person in result.housemates {
       person.has_answered == (db.answers.get((id, person.id)) is not none)
+        and person.has_confirmed == db.has_confirmed(id, person.id)
     }
   }
 
@@ -116,6 +124,7 @@ fn housemates_of(db: State, user: User, id: Str, house: House) -> List<Housemate
       is_host: user_id == house.host_id(),
       is_you: user_id == user.id,
       has_answered: db.has_answered(id, user_id),
+      has_confirmed: db.has_confirmed(id, user_id),
     }
   })
 }
@@ -186,6 +195,7 @@ export mutation update(edit db: State, edit tx: Tx, id: Text, change: Edit<Detai
 
   if details.terms != house.details.terms {
     _ = db.answers.remove_range(:under(id))
+    _ = db.confirmations.remove_range(:under(id))
     house.terms_changed_at = tx.now
   }
 
@@ -196,6 +206,7 @@ export mutation update(edit db: State, edit tx: Tx, id: Text, change: Edit<Detai
 export mutation delete(edit db: State, edit tx: Tx, id: Text) {
   _ = access.house(db, tx.user_id, id, :manage)
   _ = db.answers.remove_range(:under(id))
+  _ = db.confirmations.remove_range(:under(id))
   db.houses.remove(id)
 }
 

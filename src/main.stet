@@ -23,7 +23,12 @@ import ./state { database }
 claim never uses private_rows.read_as except [access.own_figures]
 
 // That reads anyone's, so only these may call it. Each query or mutation here is in secrecy.stet.
-claim never uses access.own_figures except [figures.seal, houses.one, state.State.rules]
+claim never uses access.own_figures except [
+  figures.confirm,
+  figures.seal,
+  houses.one,
+  state.State.rules,
+]
 
 fn main() {
   system.private_file_modes()  // so that this machine's other users can't read what it saves

@@ -3,7 +3,7 @@ import tasks
 import test_tabs { css }
 import server/scenarios { wait }
 import ./account { joined }
-import ./household { Household, anns_figures, basis_of, code_of, cys_figures }
+import ./household { Household, code_of, cys_figures }
 import ./housemates
 import ./main { play }
 

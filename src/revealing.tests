@@ -37,6 +37,7 @@ test "every change is refused after the reveal" {
     expect not shown.may_manage and not home.seen_by(home.bo).may_leave
     changes = [
       home.sealing([3000, 0, 0]),
+      home.confirming(),
       Server.figures.take_back(home.id),
       Server.housemates.leave(home.id),
       Server.housemates.remove(home.id, shown.housemates[1].id),
@@ -54,8 +55,9 @@ test "everyone answers at once" {
   play(() => {
     home = Household.full()
     answers = [(home.ann, anns_figures), (home.bo, bos_figures), (home.cy, cys_figures)]
+    seals = answers.map(answer => home.sealing(answer.1))
     simulate(only: [], () => {
-      _ = tasks.map_index(3, i => answers[i].0.post_call(home.sealing(answers[i].1)))
+      _ = tasks.map_index(3, i => answers[i].0.post_call(seals[i]))
     })
 
     expect home.rooms_and_rents(home.ann) == expected
@@ -82,8 +84,9 @@ test "the last answer can be sent again if the server crashes or its disk fails"
   play(() => {
     home = Household.awaiting_cy()
     same_call = home.cy.with_header("idempotency-key", "last-answer")
-    _ = simulate(() => same_call.post_call(home.sealing(cys_figures)))
-    same_call.send(home.sealing(cys_figures))
+    last_answer = home.sealing(cys_figures)
+    _ = simulate(() => same_call.post_call(last_answer))
+    same_call.send(last_answer)
     expect home.rooms_and_rents(home.bo) == expected
   })
 }

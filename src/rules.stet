@@ -146,14 +146,20 @@ pub fn revealed_only_with_consent(before: State, after: State) -> Bool {
   })
 }
 
-pub fn revealed_with_the_last_answer(before: State, after: State) -> Bool {
-  is_not_early =
-    after.outcomes.all_changes(before.outcomes, (id, _, _) => after.has_every_answer(id))
-  is_not_late = after.answers.all_changes(before.answers, (key, _, new_answer) => {
-    new_answer is none or after.is_revealed(key.0) or not after.has_every_answer(key.0)
-  })
+pub fn revealed_with_the_last_confirmation(before: State, after: State) -> Bool {
+  after.outcomes.all_changes(before.outcomes, (id, _, _) => after.is_everyone_ready(id))
+    and after.answers.all_changes(
+      before.answers,
+      (key, _, new) => new is none or not is_overdue(after, key.0),
+    )
+    and after.confirmations.all_changes(
+      before.confirmations,
+      (key, _, new) => new is none or not is_overdue(after, key.0),
+    )
+}
 
-  is_not_early and is_not_late
+fn is_overdue(db: State, house_id: Str) -> Bool {
+  db.is_everyone_ready(house_id) and not db.is_revealed(house_id)
 }
 
 pub fn reveal_is_final(before: State, after: State) -> Bool {

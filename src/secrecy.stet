@@ -243,13 +243,15 @@ pub fn seal_tells_nothing(
   edit worlds: Worlds,
   id: Text,
   seen: Seen<Basis>,
+  shown_ids: List<Text>,
   amounts: List<Cents>,
 ) -> ProofOnly<Bool> fails nothing {
   proved require worlds.start_alike()
   claim result
 
-  is_alike =
-    worlds.change_alike((edit db, edit tx) => figures.seal(edit db, edit tx, id, seen, amounts))
+  is_alike = worlds.change_alike(
+    (edit db, edit tx) => figures.seal(edit db, edit tx, id, seen, shown_ids, amounts)
+  )
 
   // If this reveals some other house, it does so in both worlds, with the same result.
   prove if id != worlds.secret.house_id {
@@ -266,6 +268,17 @@ pub fn seal_tells_nothing(
 
   prove if id != worlds.secret.house_id { identical(worlds.db.outcomes, worlds.other.outcomes) }
   is_alike
+}
+
+pub fn confirm_tells_nothing(
+  edit worlds: Worlds,
+  id: Text,
+  shown_ids: List<Text>,
+) -> ProofOnly<Bool> fails nothing {
+  proved require worlds.start_alike()
+  claim result
+
+  worlds.change_alike((edit db, edit tx) => figures.confirm(edit db, edit tx, id, shown_ids))
 }
 
 // ## Replies

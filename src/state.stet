@@ -34,6 +34,13 @@ pub fn House.host_id(self) -> Str {
 
 pub fn House.is_full(self) -> Bool { @housemates.size == @details.terms.rooms.size }
 
+// Whether these are the people in the house, in any order.
+pub fn House.has_just(self, user_ids: [Text]) -> Bool {
+  claim result == every id: Text { @housemates.has(id) == user_ids.has(id) }
+
+  @housemates.all(id => user_ids.has(id)) and user_ids.all(id => @housemates.has(id))
+}
+
 pub data HouseIndexes { housemate: store.Index<Text>, invitation_code: store.Index<Text> }
 
 pub HouseIndexes is store.Indexes<Text, House> {
@@ -81,14 +88,28 @@ pub fn State.has_answered(self, house_id: Str, user_id: Str) -> Bool {
   @answers.has((house_id, user_id))
 }
 
-pub fn State.has_every_answer(self, house_id: Str) -> Bool {
+// A confirmation counts only for the people whom it lists.
+pub fn State.has_confirmed(self, house_id: Str, user_id: Str) -> Bool {
+  claim result
+    == (@houses.get(house_id) is some(it)
+      and @confirmations.get((house_id, user_id)) is some(agreed)
+      and agreed.housemates == it.housemates)
+
+  house = @houses.get(house_id) else return false
+  @confirmations.get((house_id, user_id))?.housemates == house.housemates
+}
+
+pub fn State.is_everyone_ready(self, house_id: Str) -> Bool {
   claim result
     == (@houses.get(house_id) is some(it)
       and it.housemates.size == it.details.terms.rooms.size
-      and every id in it.housemates { @answers.get((house_id, id)) is not none })
+      and every id in it.housemates {
+        @has_answered(house_id, id) and @has_confirmed(house_id, id)
+      })
 
   house = @houses.get(house_id) else return false
-  house.is_full() and house.housemates.all(user_id => @has_answered(house_id, user_id))
+  house.is_full()
+    and house.housemates.all(id => @has_answered(house_id, id) and @has_confirmed(house_id, id))
 }
 
 pub fn State.is_revealed(self, house_id: Str) -> Bool {
@@ -185,8 +206,8 @@ pub State is saved_state.Stored {
     proved require kept_consent
 
     kept_timing = tx.keeps_rule(
-      "the reveal comes with the last answer",
-      rules.revealed_with_the_last_answer(before, after),
+      "the reveal comes with the last confirmation",
+      rules.revealed_with_the_last_confirmation(before, after),
     )
     proved require kept_timing
 

@@ -18,6 +18,10 @@ fn force_answer(edit db: State, user_id: Str, figures: List<Cents>) {
   db.answers.put(("elm", user_id), Private(user_id, Answer { figures }))
 }
 
+fn force_confirmation(edit db: State, user_id: Str, housemates: List<Text> = ["ann", "bo", "cy"]) {
+  db.confirmations.put(("elm", user_id), Confirmation { housemates })
+}
+
 fn edit_house(edit db: State, change: fn(edit House)) {
   var house = db.houses.get("elm") else panic("the sample has it")
   change(edit house)
@@ -137,17 +141,20 @@ test "figures stay while their terms and their owner do" {
 
 // ## The reveal
 
-// Cy has joined too, and is the only one who hasn't answered.
+// Cy has joined too, and is the only one who hasn't answered and confirmed.
 fn awaiting_cy() -> State {
   var db = sample_state()
   db.houses.put("elm", house_of(["ann", "bo", "cy"]))
   force_answer(edit db, "bo", [0, 300_000, 0])
+  for user_id in ["ann", "bo"] { force_confirmation(edit db, user_id) }
   db
 }
 
-// Saves Cy's answer and the right outcome, after `tamper` has had its way with that.
+// Saves Cy's answer, her confirmation and the right outcome, after `tamper` has had its way with
+// that.
 fn finish(edit db: State, tamper: fn(edit Outcome)) {
   force_answer(edit db, "cy", [0, 0, 300_000])
+  force_confirmation(edit db, "cy")
   var outcome = Outcome {
     figures: [[300_000, 0, 0], [0, 300_000, 0], [0, 0, 300_000]],
     split: Split { rooms: [0, 1, 2], rents: [100_000, 100_000, 100_000] },
@@ -162,12 +169,32 @@ fn rule_against(tamper: fn(edit Outcome)) -> Text? {
   broken_rule_from(awaiting_cy(), "cy", db => finish(edit db, tamper))
 }
 
-test "the reveal comes with the last answer" {
-  rule = "the reveal comes with the last answer"
+test "only you can confirm for yourself" {
+  var db = awaiting_cy()
+  db.confirmations.remove(("elm", "bo"))
+  expect broken_rule_from(db, "bo", it => force_confirmation(edit it, "bo")) is none
+  expect broken_rule_from(db, "ann", it => force_confirmation(edit it, "bo"))
+    == "only you can confirm for yourself"
+}
+
+test "figures are revealed only to the people whom their owner confirmed" {
+  var db = awaiting_cy()
+  db.confirmations.remove(("elm", "bo"))
+  if each(false, true) { force_confirmation(edit db, "bo", ["ann", "bo", "di"]) }
+  expect broken_rule_from(db, "cy", it => finish(edit it, _ => {}))
+    == "figures are revealed only to the people whom their owner confirmed"
+}
+
+test "the reveal comes with the last confirmation" {
+  rule = "the reveal comes with the last confirmation"
   expect rule_against(_ => {}) is none
-  expect broken_rule_from(awaiting_cy(), "cy", db => force_answer(edit db, "cy", [0, 0, 300_000]))
-    == rule
-  too_early = broken_rule_from(awaiting_cy(), "ann", db => {
+  too_late = broken_rule_from(awaiting_cy(), "cy", db => {
+    force_answer(edit db, "cy", [0, 0, 300_000])
+    force_confirmation(edit db, "cy")
+  })
+
+  expect too_late == rule
+  too_early = broken_rule_from(awaiting_cy(), "cy", db => {
     finish(edit db, _ => {})
     db.answers.remove(("elm", "cy"))
   })

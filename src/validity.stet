@@ -21,7 +21,7 @@ spec fn has_no_repeats(db: State) -> Bool {
 }
 
 // Each answer is a housemate's, and fits the rent and the rooms as they are now.
-spec fn has_valid_answers(db: State) -> Bool {
+pub spec fn has_valid_answers(db: State) -> Bool {
   every key: (Text, Text) {
     (id, user_id) = key
     if db.answers.row(key) is not none {

@@ -9,6 +9,8 @@ import ../../src/houses { HouseView }
 import ./amounts { money }
 import ./figures_form { FiguresForm }
 import ./house_drawing { HouseDrawing }
+import ./housemates_card { PeopleToConfirm }
+import ./progress { is_full, is_last, must_confirm, waiting_for }
 
 pub view FiguresCard(house: HouseView) {
   live terms = house.details.terms
@@ -16,14 +18,30 @@ pub view FiguresCard(house: HouseView) {
   var is_changing = false
 
   fn seal(amounts: List<Cents>) {
-    others_sealed = house.housemates.count(person => person.has_answered and not person.is_you)
-    if others_sealed == @terms.rooms.size - 1 and not await confirm_reveal() { return }
-    await Server.figures.seal(house.id, @decision.seen, amounts)
+    // These are read before the warning, which covers any change to the page behind it.
+    shown_ids = housemate_ids(house)
+    if is_last(house) and not await warn_of_reveal("answer", "Seal and reveal") { return }
+    await Server.figures.seal(house.id, @decision.seen, shown_ids, amounts)
     @is_changing = false
+  }
+
+  fn confirm() {
+    shown_ids = housemate_ids(house)
+    if is_last(house) and not await warn_of_reveal("confirmation", "Confirm and reveal") { return }
+    await Server.figures.confirm(house.id, shown_ids)
   }
 
   <section class="card stack">
     if house.own_figures is some(own) and not @is_changing {
+      if must_confirm(house) {
+        <div class="stack confirming">
+          <h2>"Confirm who is in the house"</h2>
+          <PeopleToConfirm house={house}>
+            "Your figures stay sealed unless you agree that these people may see them at the reveal."
+          </PeopleToConfirm>
+          <button class="primary" on.click={await confirm()}>"Confirm these housemates"</button>
+        </div>
+      }
       <SealedFigures house={house} own={own} on.change={@is_changing = true}/>
     } else {
       <hgroup>
@@ -49,19 +67,27 @@ pub view FiguresCard(house: HouseView) {
         sealed={house.own_figures}
         on.seal={await seal(value)}
         on.cancel={@is_changing = false}
-      />
+      >
+        if is_full(house) {
+          <PeopleToConfirm house={house}>
+            "Sealing also confirms who is in the house, and so who may see your figures at the reveal."
+          </PeopleToConfirm>
+        }
+      </FiguresForm>
       <small class="muted">
-        "Only you can see or change your figures until the last answer is in. Then everyone's are revealed, and are final."
+        "Only you can see or change your figures until everyone has answered, and confirmed who is in the house. Then they're all revealed, and are final."
       </small>
     }
   </section>
 }
 
-fn confirm_reveal() -> Bool {
+fn housemate_ids(house: HouseView) -> List<Text> { house.housemates.map(person => person.id) }
+
+fn warn_of_reveal(what: Text, accept: Text) -> Bool {
   await dialog.confirm(
-    "Yours is the last answer",
-    detail: "Sealing it reveals everyone's figures and sets the rents, for good.",
-    accept: "Seal and reveal",
+    "Yours is the last {what}",
+    detail: "It reveals everyone's figures and sets the rents, for good.",
+    accept: accept,
     decline: "Not yet",
   )
 }
@@ -82,7 +108,14 @@ view SealedFigures(house: HouseView, own: List<Cents>, on.change) {
     }
     <hgroup class="centered">
       <h2>"Your figures are sealed"</h2>
-      <p>"{waiting_for(house)}. The result appears here with the last answer."</p>
+      <p>
+        "{waiting_for(house)}. "
+        if is_full(house) {
+          "The result appears here once everyone is ready."
+        } else {
+          "Once the house is full, you'll be asked to confirm who is in it."
+        }
+      </p>
     </hgroup>
     <div class="row">
       <button on.click={@is_showing = not @is_showing}>
@@ -94,12 +127,4 @@ view SealedFigures(house: HouseView, own: List<Cents>, on.change) {
       </button>
     </div>
   </div>
-}
-
-pub fn waiting_for(house: HouseView) -> Text {
-  var awaited =
-    house.housemates.filter(person => not person.has_answered).map(person => person.name)
-  free_places = house.details.terms.rooms.size - house.housemates.size
-  if free_places > 0 { awaited.push("{free_places} more to join") }
-  "Waiting for {locale.list(awaited)}"
 }

@@ -5,8 +5,14 @@ import ./amounts { money }
 import ./dividing { field_text, read_cents }
 import ./house_drawing { HouseDrawing }
 
-// `sealed` is what they've already answered, if anything.
-pub view FiguresForm(terms: Terms, sealed: List<Cents>?, on.seal: List<Cents>, on.cancel) {
+// `sealed` is what they've already answered, if anything. `children` go just above the buttons.
+pub view FiguresForm(
+  terms: Terms,
+  sealed: List<Cents>?,
+  children: view(),
+  on.seal: List<Cents>,
+  on.cancel,
+) {
   var typed: List<Text> =
     sealed?.map(cents => field_text(cents)) else List.filled(terms.rooms.size, "")
   live total = terms.total.units
@@ -53,6 +59,7 @@ pub view FiguresForm(terms: Terms, sealed: List<Cents>?, on.seal: List<Cents>, o
         <button type="button" class="small" on.click={scale_to_fit()}>"Scale to fit"</button>
       }
     </div>
+    children()
     <footer>
       <button type="button" class="ghost" on.click={@typed.fill("")}>"Start over"</button>
       if sealed is not none {

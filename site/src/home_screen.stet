@@ -2,9 +2,9 @@
 import icons { Icon }
 import ../../src/houses { HouseView }
 import ./amounts { money, rent_and_rooms }
-import ./figures_card { waiting_for }
 import ./layout { Layout }
 import ./outcome_screen { own_share }
+import ./progress { waiting_for }
 import ./welcome { HowItWorks }
 
 view HomeScreen() at "/" in Layout {

@@ -8,6 +8,7 @@ import ./figures_card { FiguresCard }
 import ./housemates_card { HousematesCard, InvitationCard }
 import ./layout { Layout }
 import ./outcome_screen { RevealedHouse }
+import ./progress { is_full }
 import ./welcome { HowItWorks }
 
 view HouseScreen(id: Text) at "/houses/{id}" in Layout {
@@ -35,12 +36,10 @@ view HouseScreen(id: Text) at "/houses/{id}" in Layout {
 }
 
 view OpenHouse(house: HouseView) {
-  live has_free_place = house.housemates.size < house.details.terms.rooms.size
-
   <div class="open-house">
     <FiguresCard house={house}/>
     <div class="stack">
-      if @has_free_place and house.invitation_code is some(code) {
+      if not is_full(house) and house.invitation_code is some(code) {
         <InvitationCard house_id={house.id} code={code}/>
       }
       <HousematesCard house={house}/>

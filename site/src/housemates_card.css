@@ -1,3 +1,3 @@
-.housemates li { flex-wrap: nowrap; align-items: center; gap: .75rem }
-.housemates li > div { min-width: 0; overflow-wrap: anywhere }
+:is(.housemates, .to-confirm) li { flex-wrap: nowrap; align-items: center; gap: .75rem }
+:is(.housemates, .to-confirm) li > div { min-width: 0; overflow-wrap: anywhere }
 .vacant { border: 2px dashed var(--border); background: none }

@@ -37,10 +37,7 @@ view HousemateRow(house: HouseView, person: Housemate) {
   <li>
     <Avatar name={person.name}/>
     <div>
-      <span class="name">
-        {person.name}
-        if person.is_you { " (you)" } else if person.is_host { " (host)" }
-      </span>
+      <Identity person={person}/>
       <small>
         if person.has_answered {
           <span class="status success">"Sealed"</span>
@@ -55,6 +52,25 @@ view HousemateRow(house: HouseView, person: Housemate) {
       </button>
     }
   </li>
+}
+
+// The people whom a confirmation would be for. `children` say what it means.
+pub view PeopleToConfirm(house: HouseView, children: view()) {
+  <div class="stack to-confirm">
+    <p>children()</p>
+    <ul class="list">
+      for person in house.housemates {
+        <li><Avatar name={person.name}/><div><Identity person={person}/></div></li>
+      }
+    </ul>
+  </div>
+}
+
+view Identity(person: Housemate) {
+  <span class="name">
+    {person.name}
+    if person.is_you { " (you)" } else if person.is_host { " (host)" }
+  </span>
 }
 
 pub view InvitationCard(house_id: Str, code: Str) {
