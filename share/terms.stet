@@ -34,10 +34,8 @@ pub data Room { key id: Int, name: RoomName, note: RoomNote = "" }
 
 pub type Rooms = List<Room> where min_rooms <= it.size <= max_rooms, "List 2 to 5 bedrooms."
 
-pub data Terms { total: Rent, currency: Currency = :usd, rooms: Rooms }
-
 // Everything that a housemate's figures depend on. Whenever it changes, they're cleared.
-pub data Basis { terms: Terms, last_removal_at: Moment? = none }
+pub data Terms { total: Rent, currency: Currency = :usd, rooms: Rooms }
 
 pub data Details { name: HouseName, terms: Terms }
 

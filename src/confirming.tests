@@ -1,9 +1,13 @@
 // Figures are opened only to people whom their owner has agreed to.
+import calls { Edit }
 import test_tabs { css }
-import server/scenarios { wait }
-import ./account { joined_as }
-import ./household { Household }
+import server/scenarios { becomes_true, wait }
+import ../share/terms { Details }
+import ./account { joined, joined_as }
+import ./figures
+import ./household { Household, code_of, elm_street }
 import ./housemates
+import ./houses
 import ./main { play }
 
 with scenarios
@@ -21,6 +25,14 @@ fn sealed_early() -> Household {
   home.ann.send(home.sealing(ann_says))
   home.bo.send(home.sealing(bo_says))
   _ = home.cy.send(Server.housemates.join(home.code))
+  home
+}
+
+// Ann and Bo sealed in a full house.
+fn two_are_ready() -> Household {
+  home = Household.full()
+  home.ann.send(home.sealing(ann_says))
+  home.bo.send(home.sealing(bo_says))
   home
 }
 
@@ -95,5 +107,93 @@ test "nobody can confirm while a place is free, or without figures" {
     expect home.cy.send(home.confirming()) fails e
       and e.message == "You can't confirm until you've sealed your figures."
     expect home.who_is_ready().is_empty()
+  })
+}
+
+test "when someone leaves or is removed, the others keep their figures and confirm again"
+    with test_tabs {
+  play(() => {
+    (home, di) = (two_are_ready(), joined("Di"))
+    (ann, bo) = (home.open(home.ann), home.open(home.bo))
+    is_removed = each(true, false)
+    if is_removed {
+      ann.click("Remove Cy")
+      ann.click("Remove")
+    } else {
+      home.cy.send(Server.housemates.leave(home.id))
+    }
+
+    expect di.post_call(Server.housemates.invitation(home.code)).status()
+      == if is_removed { 404 } else { 200 }
+    expect home.who_has_answered() == ["Ann", "Bo"] and home.who_is_ready().is_empty()
+    _ = di.send(Server.housemates.join(code_of(home.ann, home.id)))
+    di.send(home.sealing([1700, 700, 600]))
+    expect home.seen_by(di).outcome is none
+
+    wait(5s)
+    ann.click("Confirm these housemates")
+    wait(5s)
+    bo.click("Confirm these housemates")
+    bo.click("Confirm and reveal")
+    expect home.rooms_and_rents(di) == [(2, 43_334), (1, 103_333), (0, 153_333)]
+  })
+}
+
+// When a change of people comes, as Bo confirms.
+type Timing = before_press | behind_warning | on_its_way
+
+test "a confirmation doesn't count for a namesake who has just taken a place" with test_tabs {
+  play(() => {
+    (home, false_cy) = (sealed_early(), joined_as("Cy", mailbox: "ann2"))
+    home.cy.send(home.sealing(cy_says))
+    home.ann.send(home.confirming())
+    (bo, timing) = (home.open(home.bo), each(Timing.before_press, :behind_warning, :on_its_way))
+    if timing != :before_press { bo.click("Confirm these housemates") }
+    if timing == :on_its_way {
+      bo.set_network(:late_request(5s))
+      bo.click("Confirm and reveal")
+    }
+
+    home.cy.send(Server.housemates.leave(home.id))
+    is_free_place_shown = each(false, true)
+    if is_free_place_shown { wait(2s) }
+    _ = false_cy.send(Server.housemates.join(home.code))
+    false_cy.send(home.sealing(cy_says))
+    home.ann.send(home.sealing(ann_says))
+    wait(2s)
+    match timing {
+      // The warning goes if the page shows a free place.
+      :behind_warning if not is_free_place_shown => bo.click("Confirm and reveal")
+      :behind_warning | :before_press => bo.click("Confirm these housemates")
+      :on_its_way => {}
+    }
+
+    expect becomes_true(
+      10s,
+      () => bo.has_text(css("body"), "The people in the house have changed."),
+    )
+    expect home.seen_by(home.ann).outcome is none and home.who_is_ready() == ["Ann", "Cy"]
+
+    // Once he has been told, he can agree to the newcomer.
+    bo.set_network(:ok)
+    wait(10s)
+    bo.click("Confirm these housemates")
+    bo.click("Confirm and reveal")
+    expect home.rooms_and_rents(home.bo) == their_result
+  })
+}
+
+test "a confirmation outlasts a new name or link, but not its figures or a housemate's leaving" {
+  play(() => {
+    home = two_are_ready()
+    renamed = Details { ..elm_street(), name: "Oak Lane" }
+    _ = home.ann.send(Server.houses.update(home.id, Edit.of(elm_street(), renamed)))
+    home.ann.send(Server.housemates.replace_link(home.id))
+    expect home.who_is_ready() == ["Ann", "Bo"]
+    home.bo.send(Server.figures.take_back(home.id))
+    expect home.who_is_ready() == ["Ann"]
+    home.cy.send(Server.housemates.leave(home.id))
+    _ = home.cy.send(Server.housemates.join(code_of(home.ann, home.id)))
+    expect home.who_has_answered() == ["Ann"] and home.who_is_ready().is_empty()
   })
 }

@@ -3,7 +3,7 @@
 import calls { Seen }
 import server/backend { Tx }
 import server/private_rows { Private }
-import ../share/terms { Basis, Cents }
+import ../share/terms { Cents, Terms }
 import ./access
 import ./assignment { is_square }
 import ./split { fair_split }
@@ -11,7 +11,6 @@ import ./state { Answer, Confirmation, House, Outcome, State }
 import ./validity { has_valid_answers }
 
 const terms_changed = "The host has changed the rent or the rooms. Look again before you answer."
-const someone_removed = "The host has removed a housemate. Look again before you answer."
 const people_changed = "The people in the house have changed. Look again before you confirm."
 
 // `seen` is what the figures were meant for. They replace any earlier ones, and are confirmed if
@@ -20,7 +19,7 @@ export mutation seal(
   edit db: State,
   edit tx: Tx,
   id: Text,
-  seen: Seen<Basis>,
+  seen: Seen<Terms>,
   shown_ids: List<Text>,
   figures: List<Cents>,
 ) {
@@ -29,8 +28,7 @@ export mutation seal(
     == ((old db).houses.get(id) is some(saved)
       and saved.housemates.has(tx.user_id)
       and (old db).outcomes.get(id) is none
-      and seen.value.terms == saved.details.terms
-      and seen.value.last_removal_at == saved.last_removal_at
+      and seen.value == saved.details.terms
       and figures.size == saved.details.terms.rooms.size
       and figures.sum() == saved.details.terms.total.units)
 
@@ -44,10 +42,7 @@ export mutation seal(
   }
 
   house = access.house(db, tx.user_id, id, :answer)
-  seen.check_unchanged(
-    Basis { terms: house.details.terms, last_removal_at: house.last_removal_at },
-    message: if seen.value.terms == house.details.terms { someone_removed } else { terms_changed },
-  )
+  seen.check_unchanged(house.details.terms, message: terms_changed)
   if not house.details.terms.is_divided_by(figures) {
     fail calls.invalid("Give a figure for each room, so that they add up to the total rent.")
   }

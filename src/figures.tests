@@ -42,7 +42,7 @@ test "a figure below zero is refused, even if they all make the total" {
       body: Text = `{"id": "`
         + home.id
         + `", "seen": `
-        + basis_as_json
+        + terms_as_json
         + `, "shown_ids": [], "figures": `
         + figures
         + "}"
@@ -51,10 +51,10 @@ test "a figure below zero is refused, even if they all make the total" {
   })
 }
 
-const basis_as_json = `{"terms": {"total": 3000, "currency": "usd", "rooms": [`
+const terms_as_json = `{"total": 3000, "currency": "usd", "rooms": [`
   + `{"id": 1, "name": "Attic", "note": "Skylight and its own shower"},`
   + `{"id": 2, "name": "Garden", "note": "Opens onto the patio, next to the kitchen"},`
-  + `{"id": 3, "name": "Box", "note": ""}]}}`
+  + `{"id": 3, "name": "Box", "note": ""}]}`
 
 test "someone who leaves loses their figures, and can't give more" {
   play(() => {

@@ -2,7 +2,7 @@
 import calls { ExportCall, Seen }
 import test_tabs { BrowserTab }
 import server/scenarios { TestClient }
-import ../share/terms { Basis, Cents, Details, Room, Terms }
+import ../share/terms { Cents, Details, Room, Terms }
 import ./account { joined }
 import ./figures
 import ./housemates
@@ -40,12 +40,6 @@ pub fn code_of(host: TestClient, id: Str) -> Text {
   host.send(Server.houses.one(id)).invitation_code else panic("a host is shown the link")
 }
 
-// What a page that's up to date would send with someone's figures.
-fn basis_of(person: TestClient, id: Str) -> Seen<Basis> {
-  house = person.send(Server.houses.one(id))
-  Seen.of(Basis { terms: house.details.terms, last_removal_at: house.last_removal_at })
-}
-
 // The people whom a page that's up to date would show.
 pub fn ids_in(person: TestClient, id: Str) -> List<Text> {
   person.send(Server.houses.one(id)).housemates.map(housemate => housemate.id)
@@ -53,7 +47,8 @@ pub fn ids_in(person: TestClient, id: Str) -> List<Text> {
 
 // Seals these figures as such a page would.
 pub fn seal_in(person: TestClient, id: Str, cents: List<Cents>) {
-  person.send(Server.figures.seal(id, basis_of(person, id), ids_in(person, id), cents))
+  shown = person.send(Server.houses.one(id)).details.terms
+  person.send(Server.figures.seal(id, Seen.of(shown), ids_in(person, id), cents))
 }
 
 pub fn Household.seen_by(self, person: TestClient) -> HouseView {
@@ -68,7 +63,7 @@ pub fn Household.open(self, person: TestClient) -> BrowserTab { person.open_tab(
 pub fn Household.sealing(self, dollars: [Int]) -> ExportCall<()> {
   Server.figures.seal(
     @id,
-    Seen.of(Basis { terms: elm_street().terms }),
+    Seen.of(elm_street().terms),
     ids_in(@ann, @id),
     dollars.map(amount => Cents(amount * 100)),
   )

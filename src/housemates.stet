@@ -44,34 +44,27 @@ export mutation replace_link(edit db: State, edit tx: Tx, id: Text) {
 
 export mutation leave(edit db: State, edit tx: Tx, id: Text) {
   house = access.house(db, tx.user_id, id, :leave)
-  db.answers.remove((id, tx.user_id))
-  _ = db.confirmations.remove_range(:under(id))
-  db.houses.put(id, House { ..house, housemates: others_in(house, tx.user_id) })
+  save_without(edit db, id, house, tx.user_id)
 }
 
-// This replaces the link too, or they could come straight back. It clears everyone's figures, or
-// the host could open them by answering in that place from a second account.
+// This replaces the link too, or they could come straight back.
 export mutation remove(edit db: State, edit tx: Tx, id: Text, user_id: Text) {
-  // They're out, and its time is saved, by which `seal` knows figures that were sent before it.
   claim if succeeds {
-    db.houses.get(id) is some(saved)
-      and not saved.housemates.has(user_id)
-      and saved.last_removal_at == tx.now
+    db.houses.get(id) is some(saved) and not saved.housemates.has(user_id)
   }
 
   house = access.house(db, tx.user_id, id, :manage)
   if user_id == house.host_id() { fail calls.invalid("The host can't be removed.") }
   if not house.housemates.has(user_id) { fail calls.not_found("They've already left the house.") }
-  _ = db.answers.remove_range(:under(id))
+  save_without(edit db, id, House { ..house, invitation_code: tx.new_id() }, user_id)
+}
+
+// The others keep their figures, but will have to confirm whoever takes the place.
+fn save_without(edit db: State, id: Str, house: House, user_id: Str) {
+  db.answers.remove((id, user_id))
   _ = db.confirmations.remove_range(:under(id))
   db.houses.put(id, House {
     ..house,
-    housemates: others_in(house, user_id),
-    invitation_code: tx.new_id(),
-    last_removal_at: tx.now,
+    housemates: house.housemates.filter(other => other != user_id),
   })
-}
-
-fn others_in(house: House, user_id: Str) -> List<Text> {
-  house.housemates.filter(other => other != user_id)
 }

@@ -25,7 +25,6 @@ pub data HouseView {
   key id: Text,
   details: Details,
   terms_changed_at: Moment?,
-  last_removal_at: Moment?,
   housemates: List<Housemate>,
   may_manage: Bool,
   may_leave: Bool,
@@ -86,7 +85,6 @@ export query one(user: User, db: State, id: Text) -> HouseView {
     id,
     details: house.details,
     terms_changed_at: house.terms_changed_at,
-    last_removal_at: house.last_removal_at,
     housemates,
     may_manage,
     may_leave: access.may(db, user.id, id, :leave),

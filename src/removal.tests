@@ -1,4 +1,4 @@
-// What removing a housemate does to the others' figures.
+// What removing a housemate does to the others' figures and confirmations.
 import tasks
 import test_tabs { css }
 import server/scenarios { wait }
@@ -24,11 +24,11 @@ test "the host can't open sealed figures by standing in for someone who hasn't a
     home = Household.awaiting_cy()
     stand_in_for_cy(home)
     expect home.seen_by(home.ann).outcome is none
-    expect home.who_has_answered() == ["Mal"]
+    expect home.who_has_answered() == ["Ann", "Bo", "Mal"] and home.who_is_ready() == ["Mal"]
   })
 }
 
-test "figures that are on their way when someone is removed aren't sealed" {
+test "figures that are on their way when someone is removed are sealed, but unconfirmed" {
   play(() => {
     home = Household.full()
     bo = home.open(home.bo)
@@ -36,23 +36,10 @@ test "figures that are on their way when someone is removed aren't sealed" {
     bo.click("Seal my figures")
     stand_in_for_cy(home)
     wait(20s)
-    expect home.who_has_answered() == ["Mal"]
-    expect bo.has_text(css("body"), "The host has removed a housemate.")
-  })
-}
-
-test "after a removal, the others are told why their figures have gone, and answer again" {
-  play(() => {
-    home = Household.awaiting_cy()
-    stand_in_for_cy(home)
-    for person in [home.ann, home.bo] {
-      tab = home.open(person)
-      expect tab.has_text(css(".alert"), "A housemate was removed on Mar 1, 2027")
-      tab.click("Seal my figures")
-      if tab.is_visible("Seal and reveal") { tab.click("Seal and reveal") }
-    }
-
-    expect home.rooms_and_rents(home.bo) == [(0, 100_000), (1, 100_000), (2, 100_000)]
+    expect home.who_has_answered() == ["Bo", "Mal"] and home.who_is_ready() == ["Mal"]
+    bo.click("Confirm these housemates")
+    wait(20s)
+    expect home.who_is_ready() == ["Bo", "Mal"]
   })
 }
 
@@ -65,13 +52,14 @@ test "someone who is typing during a removal is stopped once, and keeps what the
     wait(5s)
     bo.click("Seal my figures")
     expect home.seen_by(home.bo).own_figures is none
+    expect bo.has_text(css("body"), "The people in the house have changed.")
     wait(5s)
     bo.click("Seal my figures")
     expect home.seen_by(home.bo).own_figures == some([200_000, 50_000, 50_000])
   })
 }
 
-test "a removal that crosses with the last answer either clears every figure or is too late" {
+test "a removal that crosses with the last answer either leaves nobody ready or is too late" {
   play(() => {
     home = Household.awaiting_cy()
     removal = Server.housemates.remove(home.id, home.seen_by(home.ann).housemates[1].id)
@@ -79,7 +67,7 @@ test "a removal that crosses with the last answer either clears every figure or 
     simulate(only: [], () => {
       replies = tasks.map_index(2, i => racers[i].0.post_call(racers[i].1))
       if replies[0].status() == 200 {
-        expect replies[1].contains("has removed a housemate") and home.who_has_answered().is_empty()
+        expect home.who_has_answered() == ["Ann", "Cy"] and home.who_is_ready().is_empty()
       } else {
         expect replies[0].status() == 403 and home.seen_by(home.bo).outcome is not none
       }

@@ -20,12 +20,7 @@ fn only_came_or_went(was: House, now: House, user_id: Str) -> Bool {
   was.details == now.details
     and was.invitation_code == now.invitation_code
     and was.terms_changed_at == now.terms_changed_at
-    and was.last_removal_at == now.last_removal_at
-    and nobody_else_went(was, now, user_id)
-}
-
-fn nobody_else_went(was: House, now: House, user_id: Str) -> Bool {
-  was.housemates.all(id => id == user_id or now.housemates.has(id))
+    and was.housemates.all(id => id == user_id or now.housemates.has(id))
 }
 
 pub fn people_join_by_themselves(before: State, after: State, user_id: Str) -> Bool {
@@ -77,7 +72,7 @@ fn has_repeat(ids: [Text]) -> Bool {
   false
 }
 
-// The host can clear someone's figures, by removing a housemate or changing the terms.
+// The host can clear someone's figures, by removing them or changing the terms.
 pub fn only_own_figures(before: State, after: State, user_id: Str) -> Bool {
   after.answers.all_changes(before.answers, (key, _, new_answer) => {
     (house_id, owner_id) = key
@@ -109,15 +104,6 @@ pub fn no_stale_figures(before: State, after: State) -> Bool {
   })
 }
 
-// Figures that were sealed to wait for someone can't be opened by putting another in their place.
-pub fn no_figures_outlast_a_removal(before: State, after: State, user_id: Str) -> Bool {
-  after.houses.all_changes(before.houses, (id, old_house, new_house) => {
-    (some(was), some(now)) = (old_house, new_house) else return true
-    nobody_else_went(was, now, user_id)
-      or now.housemates.all(stayer => not after.has_answered(id, stayer))
-  })
-}
-
 // Only you can take your figures back, so the host can't clear them without a reason.
 pub fn figures_are_not_lost(before: State, after: State, user_id: Str) -> Bool {
   after.answers.all_changes(before.answers, (key, _, new_answer) => {
@@ -125,16 +111,48 @@ pub fn figures_are_not_lost(before: State, after: State, user_id: Str) -> Bool {
     if new_answer is not none or owner_id == user_id { return true }
     (some(was), some(now)) =
       (before.houses.get(house_id), after.houses.get(house_id)) else return true
-    now.details.terms != was.details.terms or not nobody_else_went(was, now, user_id)
+    now.details.terms != was.details.terms or not now.housemates.has(owner_id)
   })
 }
 
 pub fn only_own_confirmation(before: State, after: State, user_id: Str) -> Bool {
-  after.confirmations.all_changes(
-    before.confirmations,
-    (key, _, new_confirmation) => new_confirmation is none or key.1 == user_id,
-  )
+  after.confirmations.all_changes(before.confirmations, (key, _, new_confirmation) => {
+    (house_id, owner_id) = key
+    agreed = new_confirmation else return true
+    house = after.houses.get(house_id) else return false
+    owner_id == user_id
+      and after.has_answered(house_id, owner_id)
+      and house.housemates.size == house.details.terms.rooms.size
+      and agreed.housemates == house.housemates
+  })
 }
+
+pub fn no_stale_confirmations(before: State, after: State) -> Bool {
+  go_with_people = after.houses.all_changes(before.houses, (id, old_house, new_house) => {
+    was = old_house else return true
+    (new_house is some(now) and nobody_went(was, now))
+      or was.housemates.all(user_id => not after.confirmations.has((id, user_id)))
+  })
+
+  go_with_figures = after.answers.all_changes(
+    before.answers,
+    (key, _, new_answer) => new_answer is not none or not after.confirmations.has(key),
+  )
+
+  go_with_people and go_with_figures
+}
+
+pub fn confirmations_are_not_lost(before: State, after: State, user_id: Str) -> Bool {
+  after.confirmations.all_changes(before.confirmations, (key, _, new_confirmation) => {
+    (house_id, owner_id) = key
+    if new_confirmation is not none or owner_id == user_id { return true }
+    (some(was), some(now)) =
+      (before.houses.get(house_id), after.houses.get(house_id)) else return true
+    now.details.terms != was.details.terms or not nobody_went(was, now)
+  })
+}
+
+fn nobody_went(was: House, now: House) -> Bool { was.housemates.all(id => now.housemates.has(id)) }
 
 // This reads the rows itself, so that it shares no mistake with the code that decides on a reveal.
 pub fn revealed_only_with_consent(before: State, after: State) -> Bool {

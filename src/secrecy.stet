@@ -3,7 +3,7 @@
 import calls { Edit, Seen }
 import server/backend { Tx, User }
 import server/private_rows { Private }
-import ../share/terms { Basis, Cents, Details }
+import ../share/terms { Cents, Details, Terms }
 import ./access
 import ./account
 import ./figures
@@ -242,7 +242,7 @@ pub fn take_back_tells_nothing(edit worlds: Worlds, id: Text) -> ProofOnly<Bool>
 pub fn seal_tells_nothing(
   edit worlds: Worlds,
   id: Text,
-  seen: Seen<Basis>,
+  seen: Seen<Terms>,
   shown_ids: List<Text>,
   amounts: List<Cents>,
 ) -> ProofOnly<Bool> fails nothing {

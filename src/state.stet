@@ -21,8 +21,9 @@ pub data House {
   housemates: List<Text>,
   invitation_code: Text,
   terms_changed_at: Moment? = none,
-  last_removal_at: Moment? = none,
 } where 1 <= housemates.size <= details.terms.rooms.size
+
+pub House is store.Row { removed = ["last_removal_at"] }
 
 // The rules and the mutations share the helpers in this file. So each that a rule calls has a
 // claim, since nothing else in the proofs would notice a mistake in it.
@@ -181,12 +182,6 @@ pub State is saved_state.Stored {
     )
     proved require kept_fresh
 
-    kept_company = tx.keeps_rule(
-      "everyone's figures go when someone is removed",
-      rules.no_figures_outlast_a_removal(before, after, tx.user_id),
-    )
-    proved require kept_company
-
     kept_sealed = tx.keeps_rule(
       "figures stay while their terms and their owner do",
       rules.figures_are_not_lost(before, after, tx.user_id),
@@ -194,10 +189,22 @@ pub State is saved_state.Stored {
     proved require kept_sealed
 
     kept_own_confirmation = tx.keeps_rule(
-      "only you can confirm for yourself",
+      "only you can confirm, with figures and for the full house",
       rules.only_own_confirmation(before, after, tx.user_id),
     )
     proved require kept_own_confirmation
+
+    kept_current = tx.keeps_rule(
+      "confirmations go when a housemate or their figures do",
+      rules.no_stale_confirmations(before, after),
+    )
+    proved require kept_current
+
+    kept_confirmed = tx.keeps_rule(
+      "confirmations stay while the housemates and the terms do",
+      rules.confirmations_are_not_lost(before, after, tx.user_id),
+    )
+    proved require kept_confirmed
 
     kept_consent = tx.keeps_rule(
       "figures are revealed only to the people whom their owner confirmed",

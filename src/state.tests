@@ -97,6 +97,7 @@ test "housemates stay in the order that they joined" {
     == rule
   expect broken_rule_from(full, "bo", db => {
     db.answers.remove(("elm", "bo"))
+    _ = db.confirmations.remove_range(:under("elm"))
     db.houses.put("elm", house_of(["ann", "cy"]))
   }) is none
 }
@@ -124,19 +125,21 @@ test "figures go when their terms or their owner do" {
   expect broken_rule_from(awaiting_cy(), "bo", db => db.houses.put("elm", without_bo)) == rule
 }
 
-test "everyone's figures go when someone is removed" {
-  expect broken_rule("ann", db => db.houses.put("elm", house_of(["ann"])))
-    == "everyone's figures go when someone is removed"
-  expect broken_rule("ann", db => {
-    db.answers.remove(("elm", "ann"))
-    db.houses.put("elm", house_of(["ann"]))
-  }) is none
+test "figures stay while their terms and their owner do" {
+  rule = "figures stay while their terms and their owner do"
+  expect broken_rule_from(awaiting_cy(), "bo", clear_bo) is none
+  expect broken_rule_from(awaiting_cy(), "ann", clear_bo) == rule
+  at_a_removal = broken_rule_from(awaiting_cy(), "ann", db => {
+    db.houses.put("elm", house_of(["ann", "bo"]))
+    clear_bo(edit db)
+  })
+
+  expect at_a_removal == rule
 }
 
-test "figures stay while their terms and their owner do" {
-  expect broken_rule_from(awaiting_cy(), "bo", db => db.answers.remove(("elm", "bo"))) is none
-  expect broken_rule_from(awaiting_cy(), "ann", db => db.answers.remove(("elm", "bo")))
-    == "figures stay while their terms and their owner do"
+fn clear_bo(edit db: State) {
+  db.answers.remove(("elm", "bo"))
+  db.confirmations.remove(("elm", "bo"))
 }
 
 // ## The reveal
@@ -169,12 +172,30 @@ fn rule_against(tamper: fn(edit Outcome)) -> Text? {
   broken_rule_from(awaiting_cy(), "cy", db => finish(edit db, tamper))
 }
 
-test "only you can confirm for yourself" {
+test "only you can confirm, with figures and for the full house" {
+  rule = "only you can confirm, with figures and for the full house"
   var db = awaiting_cy()
   db.confirmations.remove(("elm", "bo"))
   expect broken_rule_from(db, "bo", it => force_confirmation(edit it, "bo")) is none
-  expect broken_rule_from(db, "ann", it => force_confirmation(edit it, "bo"))
-    == "only you can confirm for yourself"
+  expect broken_rule_from(db, "ann", it => force_confirmation(edit it, "bo")) == rule
+  expect broken_rule_from(db, "cy", it => force_confirmation(edit it, "cy")) == rule
+  expect broken_rule_from(db, "bo", it => force_confirmation(edit it, "bo", ["ann", "bo", "di"]))
+    == rule
+  expect broken_rule("ann", it => force_confirmation(edit it, "ann", ["ann", "bo"])) == rule
+}
+
+test "confirmations go when a housemate or their figures do" {
+  rule = "confirmations go when a housemate or their figures do"
+  without_cy = house_of(["ann", "bo"])
+  expect broken_rule_from(awaiting_cy(), each("ann", "cy"), db => db.houses.put("elm", without_cy))
+    == rule
+  expect broken_rule_from(awaiting_cy(), "bo", db => db.answers.remove(("elm", "bo"))) == rule
+}
+
+test "confirmations stay while the housemates and the terms do" {
+  expect broken_rule_from(awaiting_cy(), "bo", db => db.confirmations.remove(("elm", "bo"))) is none
+  expect broken_rule_from(awaiting_cy(), "ann", db => db.confirmations.remove(("elm", "bo")))
+    == "confirmations stay while the housemates and the terms do"
 }
 
 test "figures are revealed only to the people whom their owner confirmed" {
@@ -194,12 +215,9 @@ test "the reveal comes with the last confirmation" {
   })
 
   expect too_late == rule
-  too_early = broken_rule_from(awaiting_cy(), "cy", db => {
-    finish(edit db, _ => {})
-    db.answers.remove(("elm", "cy"))
-  })
-
-  expect too_early == rule
+  var without_bos = awaiting_cy()
+  without_bos.answers.remove(("elm", "bo"))
+  expect broken_rule_from(without_bos, "cy", db => finish(edit db, _ => {})) == rule
 }
 
 test "the result is made from the sealed figures" {

@@ -1,5 +1,3 @@
-.confirming { padding-bottom: 1.5rem; border-bottom: 1px solid var(--border) }
-
 .sealed { --gap: 1.5rem; align-items: center; justify-items: center; padding-block: 1.5rem }
 .sealed .row { justify-content: center }
 

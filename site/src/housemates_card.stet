@@ -23,7 +23,8 @@ pub view HousematesCard(house: HouseView) {
 
 view HousemateRow(house: HouseView, person: Housemate) {
   fn remove() {
-    detail = "This clears everyone's figures, and replaces the invitation link."
+    detail =
+      "This deletes their figures, withdraws every confirmation and replaces the invitation link."
     if await dialog.confirm(
       "Remove {person.name}?",
       detail: detail,

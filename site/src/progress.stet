@@ -4,12 +4,9 @@ import ../../src/houses { HouseView }
 
 pub fn is_full(house: HouseView) -> Bool { house.housemates.size == house.details.terms.rooms.size }
 
-// Whether the house is waiting for its viewer to confirm who is in it.
-pub fn must_confirm(house: HouseView) -> Bool {
-  is_full(house)
-    and house.housemates.any(
-      person => person.is_you and person.has_answered and not person.has_confirmed
-    )
+// Whether its viewer has sealed their figures, and confirmed who is in it.
+pub fn is_ready(house: HouseView) -> Bool {
+  house.housemates.any(person => person.is_you and person.has_confirmed)
 }
 
 // Whether its viewer's confirmation would bring the reveal.
