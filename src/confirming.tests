@@ -51,6 +51,33 @@ test "whoever takes a place that's free, or that someone has left, can't open se
   })
 }
 
+test "the house and the list say who has yet to confirm, once there's no free place"
+    with test_tabs {
+  play(() => {
+    home = Household.without_cy()
+    home.bo.send(home.sealing(bo_says))
+    (list, bo) = (home.bo.open_tab("/"), home.open(home.bo))
+    expect list.texts(css(".progress > *")) == ["Sealed", "Waiting for Ann and 1 more to join"]
+    expect bo.has_text(css(".sealed"), "Once the house is full, you'll be asked to confirm")
+    expect not bo.is_visible("Confirm these housemates")
+
+    false_cy = joined_as("Cy", mailbox: "ann2")
+    _ = false_cy.send(Server.housemates.join(home.code))
+    false_cy.send(home.sealing(cy_says))
+    ann = home.open(home.ann)
+    expect ann.texts(css(".housemates .status")) == ["Still thinking", "Yet to confirm", "Ready"]
+    expect ann.is_visible("Waiting for Ann and Bo")
+    ann.click("Seal my figures")
+    expect ann.is_visible("Waiting for Bo")
+    ann.visit("/")
+    expect ann.texts(css(".progress > *")) == ["Sealed", "Waiting for Bo"]
+
+    wait(5s)
+    expect list.texts(css(".progress > *")) == ["Your turn", "Confirm who is in the house"]
+    expect bo.is_visible("Confirm these housemates")
+  })
+}
+
 test "those who sealed early confirm, and only the last is warned of the reveal" with test_tabs {
   play(() => {
     home = sealed_early()

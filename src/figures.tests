@@ -90,7 +90,7 @@ test "blank rooms share what's left, and what's drawn is what's sealed" with tes
     expect bo.texts(css(".floor .amount")) == ["$1,400", "$950.50", "$649.50"]
     expect becomes_true(
       2s,
-      () => ann.texts(css(".housemates small")) == ["Still thinking", "Sealed"],
+      () => ann.texts(css(".housemates .status")) == ["Still thinking", "Yet to confirm"],
     )
 
     // A place is still free, so Ann isn't told that hers is the last answer.

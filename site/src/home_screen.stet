@@ -4,7 +4,7 @@ import ../../src/houses { HouseView }
 import ./amounts { money, rent_and_rooms }
 import ./layout { Layout }
 import ./outcome_screen { own_share }
-import ./progress { waiting_for }
+import ./progress { is_full, is_ready, waiting_for }
 import ./welcome { HowItWorks }
 
 view HomeScreen() at "/" in Layout {
@@ -49,6 +49,9 @@ view Progress(house: HouseView) {
     <span>
       "{house.housemates.count(person => person.has_answered)} of {@terms.rooms.size} answered"
     </span>
+  } else if is_full(house) and not is_ready(house) {
+    <span class="badge warning">"Your turn"</span>
+    <span>"Confirm who is in the house"</span>
   } else {
     <span class="badge">"Sealed"</span>
     <span>{waiting_for(house)}</span>

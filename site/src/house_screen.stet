@@ -50,7 +50,7 @@ view OpenHouse(house: HouseView) {
 
 view LeaveButton(house: HouseView) {
   fn leave() {
-    detail = "Any figures of yours are deleted, and you'll need a link to come back."
+    detail = "Any figures of yours are deleted, every confirmation is withdrawn, and you'll need a link to come back."
     if await dialog.confirm(
       "Leave {house.details.name}?",
       detail: detail,

@@ -6,10 +6,14 @@ import widgets/dialog
 import ../../src/housemates
 import ../../src/houses { Housemate, HouseView }
 import ./layout { copy_text }
+import ./progress { waiting_for }
 
 pub view HousematesCard(house: HouseView) {
   <section class="card stack">
-    <h2>"Housemates"</h2>
+    <hgroup>
+      <h2>"Housemates"</h2>
+      <p>{waiting_for(house)}</p>
+    </hgroup>
     <ul class="list housemates">
       for person in house.housemates { <HousemateRow house={house} person={person}/> }
       for _ in house.housemates.size..house.details.terms.rooms.size {
@@ -40,8 +44,10 @@ view HousemateRow(house: HouseView, person: Housemate) {
     <div>
       <Identity person={person}/>
       <small>
-        if person.has_answered {
-          <span class="status success">"Sealed"</span>
+        if person.has_confirmed {
+          <span class="status success">"Ready"</span>
+        } else if person.has_answered {
+          <span class="status warning">"Yet to confirm"</span>
         } else {
           <span class="status">"Still thinking"</span>
         }

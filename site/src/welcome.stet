@@ -40,7 +40,7 @@ pub view HowItWorks() {
     <li class="room-1">
       <h2>"Answer in private"</h2>
       <p>
-        "Each of you divides the total among the rooms. Not even the host can look until all have answered."
+        "Each of you divides the total among the rooms. Not even the host can look until all have answered, and confirmed who is in the house."
       </p>
     </li>
     <li class="room-2">
