@@ -1,5 +1,6 @@
 // Figures are opened only to people whom their owner has agreed to.
 import calls { Edit }
+import tasks
 import test_tabs { css }
 import server/scenarios { becomes_true, wait }
 import ../share/terms { Details }
@@ -222,5 +223,50 @@ test "a confirmation outlasts a new name or link, but not its figures or a house
     home.cy.send(Server.housemates.leave(home.id))
     _ = home.cy.send(Server.housemates.join(code_of(home.ann, home.id)))
     expect home.who_has_answered() == ["Ann"] and home.who_is_ready().is_empty()
+  })
+}
+
+test "a late confirmation counts if the same people are back, in another order" {
+  play(() => {
+    home = sealed_early()
+    late = home.confirming()
+    home.bo.send(Server.housemates.leave(home.id))
+    expect home.ann.send(late) fails e and e.message.contains("people in the house have changed")
+    _ = home.bo.send(Server.housemates.join(home.code))
+    home.ann.send(late)
+    expect home.names() == ["Ann", "Cy", "Bo"] and home.who_is_ready() == ["Ann"]
+  })
+}
+
+test "the last two confirm at once, and a leaver either stops the reveal or is too late" {
+  play(() => {
+    home = sealed_early()
+    home.cy.send(home.sealing(cy_says))
+    racers = [
+      (home.ann, home.confirming()),
+      (home.bo, home.confirming()),
+      (home.cy, Server.housemates.leave(home.id)),
+    ]
+    simulate(only: [], () => {
+      replies = tasks.map_index(3, i => racers[i].0.post_call(racers[i].1))
+      if replies[2].status() == 200 {
+        expect home.seen_by(home.ann).outcome is none and home.who_is_ready().is_empty()
+      } else {
+        expect replies[2].status() == 403 and home.rooms_and_rents(home.cy) == their_result
+      }
+    })
+  })
+}
+
+test "the last confirmation can be sent again if the server crashes or its disk fails" {
+  play(() => {
+    home = sealed_early()
+    home.cy.send(home.sealing(cy_says))
+    confirmation = home.confirming()
+    home.bo.send(confirmation)
+    same_call = home.ann.with_header("idempotency-key", "last-confirmation")
+    _ = simulate(() => same_call.post_call(confirmation))
+    same_call.send(confirmation)
+    expect home.rooms_and_rents(home.bo) == their_result
   })
 }
