@@ -25,7 +25,7 @@
 .brand { margin-inline: 0 auto }
 h1 { font-size: 2rem }
 h2 { font-size: 1.35rem; font-family: var(--font-heading) }
-h1, h2, h3 { overflow-wrap: anywhere }
+h1, h2, h3, dialog p { overflow-wrap: anywhere }
 .alert { max-width: none }
 .one-column { width: 100%; max-width: 44rem; margin-inline: auto }
 .centered { text-align: center; justify-items: center }

@@ -1,11 +1,19 @@
 // Joining, signing in, and a user's own account.
-import server/backend { Password, Session, User }
+import server/backend { Password, Session, Tx, User }
+import server/private_rows { Private }
 import ./account_mail
 import ./state { database, State }
 
 pub type UserName = state.UserName
 
 pub fn name_of(db: State, user_id: Str) -> Text { db.names.get(user_id) else "" }
+
+// Lets a house show the caller's email address, as they enter it. Each house has its own copy, so
+// that one they joined before addresses were shown doesn't start to show it.
+pub fn share_address(edit db: State, tx: Tx, house_id: Str) {
+  member = tx.members.get(tx.user_id) else panic("a signed-in caller is a member")
+  db.addresses.put((house_id, tx.user_id), Private(tx.user_id, member.name))
+}
 
 export query my_name(user: User, db: State) -> Text { name_of(db, user.id) }
 

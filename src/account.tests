@@ -7,7 +7,7 @@ import ./main { play }
 
 // `Server.FILE.NAME(…)` makes the call that the page would. A client's `send` sends it and returns
 // the result, or fails as it would on the page. `post_call` returns the whole reply.
-pub fn joined(name: Str) -> TestClient { joined_as(name, mailbox: name) }
+pub fn joined(name: Str) -> TestClient { joined_as(name, mailbox: name.lower_ascii()) }
 
 // `mailbox` is the part of their address before the @.
 pub fn joined_as(name: Str, mailbox: Str) -> TestClient {

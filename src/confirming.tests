@@ -76,6 +76,7 @@ test "the house and the list say who has yet to confirm, once there's no free pl
     wait(5s)
     expect list.texts(css(".progress > *")) == ["Your turn", "Confirm who is in the house"]
     expect bo.is_visible("Confirm these housemates")
+    expect bo.texts(css(".to-confirm li > div"))[2] == "Cy ann2@example.com"
   })
 }
 

@@ -28,10 +28,18 @@ export mutation join(edit db: State, edit tx: Tx, code: Text) -> Text {
       and saved.housemates.has(tx.user_id)
   }
 
+  // A newcomer is shown with their account's own address.
+  claim if succeeds
+      and (old db).houses.get(result) is some(was)
+      and not was.housemates.has(tx.user_id) {
+    access.address(db, tx.user_id, result, tx.user_id) == tx.members.get(tx.user_id)?.name
+  }
+
   (id, house) = access.invited_house(db, tx.user_id, code)
   if not house.housemates.has(tx.user_id) {
     access.check_may_enter_another(db, tx.user_id)
     db.houses.put(id, House { ..house, housemates: house.housemates + [tx.user_id] })
+    account.share_address(edit db, tx, id)
   }
 
   id
@@ -62,6 +70,7 @@ export mutation remove(edit db: State, edit tx: Tx, id: Text, user_id: Text) {
 // The others keep their figures, but will have to confirm whoever takes the place.
 fn save_without(edit db: State, id: Str, house: House, user_id: Str) {
   db.answers.remove((id, user_id))
+  db.addresses.remove((id, user_id))
   _ = db.confirmations.remove_range(:under(id))
   db.houses.put(id, House {
     ..house,

@@ -10,6 +10,7 @@ import ./state { House, Outcome, State }
 pub data Housemate {
   key id: Text,
   name: Text,
+  address: Text?,
   is_host: Bool,
   is_you: Bool,
   has_answered: Bool,
@@ -53,7 +54,7 @@ export query one(user: User, db: State, id: Text) -> HouseView {
     result.id == id
       and result.details == saved.details
       and result.own_figures == access.own_figures(db, user.id, id)
-      and are_shown(db, user, saved.housemates, result.housemates)
+      and are_shown(db, user, id, saved.housemates, result.housemates)
   }
 
   // They're told truly who has answered and confirmed, by which the page warns of the reveal.
@@ -95,10 +96,11 @@ export query one(user: User, db: State, id: Text) -> HouseView {
 }
 
 // A name may have a number after it.
-spec fn are_shown(db: State, viewer: User, user_ids: [Text], shown: [Housemate]) -> Bool {
+spec fn are_shown(db: State, viewer: User, id: Str, user_ids: [Text], shown: [Housemate]) -> Bool {
   shown.size == user_ids.size and every position, person in shown {
     person.id == user_ids[position]
       and person.name.starts_with(db.names.row(person.id) else "")
+      and person.address == access.address(db, viewer.id, id, person.id)
       and person.is_you == (person.id == viewer.id)
   }
 }
@@ -119,6 +121,7 @@ fn housemates_of(db: State, user: User, id: Str, house: House) -> List<Housemate
     Housemate {
       id: user_id,
       name: names[position],
+      address: access.address(db, user.id, id, user_id),
       is_host: user_id == house.host_id(),
       is_you: user_id == user.id,
       has_answered: db.has_answered(id, user_id),
@@ -170,10 +173,16 @@ fn visible_key(name: Str) -> Text {
 
 // Returns the new house's id.
 export mutation create(edit db: State, edit tx: Tx, details: Details) -> Text {
+  // The host is shown with their account's own address.
+  claim if succeeds {
+    access.address(db, tx.user_id, result, tx.user_id) == tx.members.get(tx.user_id)?.name
+  }
+
   access.check_may_enter_another(db, tx.user_id)
   check_rooms_differ(details.terms.rooms)
   id = tx.new_id()
   db.houses.insert(id, House { details, housemates: [tx.user_id], invitation_code: tx.new_id() })
+  account.share_address(edit db, tx, id)
   id
 }
 
@@ -205,6 +214,7 @@ export mutation delete(edit db: State, edit tx: Tx, id: Text) {
   _ = access.house(db, tx.user_id, id, :manage)
   _ = db.answers.remove_range(:under(id))
   _ = db.confirmations.remove_range(:under(id))
+  _ = db.addresses.remove_range(:under(id))
   db.houses.remove(id)
 }
 

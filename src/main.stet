@@ -19,16 +19,20 @@ import ./routes
 import ./secrecy  // so that a release has to prove it
 import ./state { database }
 
-// No other code can look inside a sealed answer.
-claim never uses private_rows.read_as except [access.own_figures]
+// No other code can look inside a sealed answer or a saved address.
+claim never uses private_rows.read_as except [access.address, access.own_figures]
 
-// That reads anyone's, so only these may call it. Each query or mutation here is in secrecy.stet.
+// own_figures reads anyone's, so only these may call it. Each query or mutation here is in
+// secrecy.stet.
 claim never uses access.own_figures except [
   figures.confirm,
   figures.seal,
   houses.one,
   state.State.rules,
 ]
+
+// Only a house's own view has addresses.
+claim never uses access.address except [houses.one]
 
 fn main() {
   system.private_file_modes()  // so that this machine's other users can't read what it saves

@@ -72,6 +72,26 @@ fn has_repeat(ids: [Text]) -> Bool {
   false
 }
 
+// A newcomer can't go without one, but someone who joined before addresses were saved may.
+pub fn addresses_go_with_their_owners(before: State, after: State, user_id: Str) -> Bool {
+  are_own = after.addresses.all_changes(before.addresses, (key, _, new_address) => {
+    (house_id, owner_id) = key
+    is_in_house = after.houses.get(house_id) is some(house) and house.housemates.has(owner_id)
+    match new_address {
+      some(address) => is_in_house and owner_id == user_id and address.owner == user_id
+      none => not is_in_house
+    }
+  })
+
+  are_current = after.houses.all_changes(before.houses, (id, old_house, new_house) => {
+    (were_in, are_in) = (old_house?.housemates else [], new_house?.housemates else [])
+    are_in.all(person => were_in.has(person) or after.addresses.has((id, person)))
+      and were_in.all(person => are_in.has(person) or not after.addresses.has((id, person)))
+  })
+
+  are_own and are_current
+}
+
 // The host can clear someone's figures, by removing them or changing the terms.
 pub fn only_own_figures(before: State, after: State, user_id: Str) -> Bool {
   after.answers.all_changes(before.answers, (key, _, new_answer) => {

@@ -1,5 +1,5 @@
-// Proofs that sealed figures stay hidden. Each makes one call in two worlds, which differ only in
-// what the caller mustn't learn. Nothing calls them.
+// Proofs that sealed figures and email addresses stay hidden. Each makes one call in two worlds,
+// which differ only in what the caller mustn't learn. Nothing calls them.
 import calls { Edit, Seen }
 import server/backend { Tx, User }
 import server/private_rows { Private }
@@ -17,10 +17,11 @@ pub data Secret { house_id: Text, owner_id: Text }
 // Others may know that the answer has been given, so it's in both worlds or in neither.
 pub spec fn differ_only_in(secret: Secret, db: State, other: State) -> Bool {
   // A new table has to be listed here.
-  State { names, houses: homes, answers, confirmations, outcomes } = db
+  State { names, houses: homes, answers, confirmations, addresses, outcomes } = db
   identical(names, other.names)
     and identical(homes, other.houses)
     and identical(confirmations, other.confirmations)
+    and identical(addresses, other.addresses)
     and identical(outcomes, other.outcomes)
     and every key: (Text, Text) {
       if key == (secret.house_id, secret.owner_id) {
@@ -43,10 +44,10 @@ pub fn any_figures_will_do(edit db: State, secret: Secret, answer: Answer) -> Pr
 
 // ## Queries
 
-// Anyone who isn't in a house can't learn any of its figures, or their copy in the result. So here
-// the worlds may differ in all of those.
+// Anyone who isn't in a house can't learn any of its figures, their copy in the result, or its
+// addresses. So here the worlds may differ in all of those, and in the address of anyone who left.
 pub spec fn differ_only_outside(viewer_id: Text?, db: State, other: State) -> Bool {
-  State { names, houses: homes, answers, confirmations, outcomes } = db
+  State { names, houses: homes, answers, confirmations, addresses, outcomes } = db
   identical(names, other.names)
     and identical(homes, other.houses)
     and identical(confirmations, other.confirmations)
@@ -58,6 +59,11 @@ pub spec fn differ_only_outside(viewer_id: Text?, db: State, other: State) -> Bo
     }
     and every key: (Text, Text) {
       if is_in(viewer_id, db, key.0) { identical(answers.row(key), other.answers.row(key)) }
+    }
+    and every key: (Text, Text) {
+      if is_in(viewer_id, db, key.0) and is_in(key.1, db, key.0) {
+        identical(addresses.row(key), other.addresses.row(key))
+      }
     }
 }
 

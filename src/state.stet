@@ -70,13 +70,13 @@ pub data Confirmation { housemates: List<Text> }
 pub data Outcome { figures: List<List<Cents>>, split: Split, revealed_at: Moment }
 
 pub type State {
-  // By user id. Housemates see these, and never each other's email addresses.
-  pub names: store.Table<Text, UserName> = store.Table(),
+  pub names: store.Table<Text, UserName> = store.Table(),  // by user id
   pub houses: store.Table<Text, House, store.InMemory, HouseIndexes> = store.Table(),
 
   // By house id and user id.
   pub answers: store.Table<(Text, Text), Private<Answer>> = store.Table(),
   pub confirmations: store.Table<(Text, Text), Confirmation> = store.Table(),
+  pub addresses: store.Table<(Text, Text), Private<Text>> = store.Table(),
 
   pub outcomes: store.Table<Text, Outcome> = store.Table(),  // by house id
 }
@@ -133,7 +133,7 @@ pub State is saved_state.Stored {
   // This runs after every change, whichever mutation made it. If a rule is broken, nothing is
   // saved.
   fn rules(before: State, after: State, edit tx: saved_state.Tx) {
-    State { names, houses: _, answers: _, confirmations: _, outcomes: _ } = after
+    State { names, houses: _, answers: _, confirmations: _, addresses: _, outcomes: _ } = after
 
     only_own_name = names.all_changes(before.names, (user_id, _, _) => user_id == tx.user_id)
     tx.guard_rule("nobody can set someone else's name", only_own_name)
@@ -163,6 +163,12 @@ pub State is saved_state.Stored {
       rules.order_of_joining_is_kept(before, after),
     )
     proved require kept_order
+
+    kept_addresses = tx.keeps_rule(
+      "a house has an address only from its owner, and while they're in it",
+      rules.addresses_go_with_their_owners(before, after, tx.user_id),
+    )
+    proved require kept_addresses
 
     kept_own_figures = tx.keeps_rule(
       "only you can give your figures",

@@ -22,6 +22,16 @@ fn force_confirmation(edit db: State, user_id: Str, housemates: List<Text> = ["a
   db.confirmations.put(("elm", user_id), Confirmation { housemates })
 }
 
+fn force_address(edit db: State, house_id: Str, user_id: Str) {
+  db.addresses.put((house_id, user_id), Private(user_id, "{user_id}@example.com"))
+}
+
+// Saves a house that the last of its housemates is entering.
+fn enter(edit db: State, id: Str, house: House) {
+  db.houses.put(id, house)
+  force_address(edit db, id, house.housemates[house.housemates.size - 1])
+}
+
 fn edit_house(edit db: State, change: fn(edit House)) {
   var house = db.houses.get("elm") else panic("the sample has it")
   change(edit house)
@@ -47,7 +57,7 @@ test "nobody can set someone else's name" {
 
 test "only its host can manage a house" {
   rule = "only its host can manage a house"
-  expect broken_rule("bo", db => db.houses.put("oak", house_of(["bo"]))) is none
+  expect broken_rule("bo", db => enter(edit db, "oak", house_of(["bo"]))) is none
   expect broken_rule("bo", db => db.houses.put("oak", house_of(["cy"]))) == rule
   expect broken_rule("bo", db => db.houses.remove("elm")) == rule
   expect broken_rule("bo", db => db.houses.put("elm", house_of(["bo", "ann"]))) == rule
@@ -59,8 +69,8 @@ test "only its host can manage a house" {
 
 test "nobody is put in a house by someone else" {
   with_cy = house_of(["ann", "bo", "cy"])
-  expect broken_rule("cy", db => db.houses.put("elm", with_cy)) is none
-  expect broken_rule("ann", db => db.houses.put("elm", with_cy))
+  expect broken_rule("cy", db => enter(edit db, "elm", with_cy)) is none
+  expect broken_rule("ann", db => enter(edit db, "elm", with_cy))
     == "nobody is put in a house by someone else"
 }
 
@@ -72,18 +82,18 @@ test "nobody enters too many houses" {
   }
 
   with_cy = house_of(["ann", "bo", "cy"])
-  expect broken_rule_from(busy, "cy", db => db.houses.put("elm", with_cy)) is none
+  expect broken_rule_from(busy, "cy", db => enter(edit db, "elm", with_cy)) is none
   busy.houses.put("200", House { ..house_of(["cy"]), invitation_code: "200" })
-  expect broken_rule_from(busy, "cy", db => db.houses.put("elm", with_cy)) == rule
+  expect broken_rule_from(busy, "cy", db => enter(edit db, "elm", with_cy)) == rule
   expect broken_rule_from(busy, "cy", db => db.houses.put("oak", house_of(["cy"]))) == rule
 }
 
 test "nobody is in a house twice" {
   rule = "nobody is in a house twice"
-  expect broken_rule("bo", db => db.houses.put("oak", house_of(["bo", "bo"]))) == rule
+  expect broken_rule("bo", db => enter(edit db, "oak", house_of(["bo", "bo"]))) == rule
   var alone = State {}
   alone.houses.put("elm", house_of(["ann"]))
-  expect broken_rule_from(alone, "bo", db => db.houses.put("elm", house_of(["ann", "bo", "bo"])))
+  expect broken_rule_from(alone, "bo", db => enter(edit db, "elm", house_of(["ann", "bo", "bo"])))
     == rule
 }
 
@@ -100,6 +110,17 @@ test "housemates stay in the order that they joined" {
     _ = db.confirmations.remove_range(:under("elm"))
     db.houses.put("elm", house_of(["ann", "cy"]))
   }) is none
+}
+
+test "a house has an address only from its owner, and while they're in it" {
+  rule = "a house has an address only from its owner, and while they're in it"
+  expect broken_rule("ann", db => force_address(edit db, "elm", "bo")) == rule
+  expect broken_rule("cy", db => force_address(edit db, "elm", "cy")) == rule
+  expect broken_rule("cy", db => db.houses.put("elm", house_of(["ann", "bo", "cy"]))) == rule
+  var with_bos = sample_state()
+  force_address(edit with_bos, "elm", "bo")
+  expect broken_rule_from(with_bos, "bo", db => db.addresses.remove(("elm", "bo"))) == rule
+  expect broken_rule_from(with_bos, "bo", db => db.houses.put("elm", house_of(["ann"]))) == rule
 }
 
 test "only you can give your figures" {

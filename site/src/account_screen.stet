@@ -9,7 +9,9 @@ view AccountScreen() at "/account" in Layout {
   <title>"Your account"</title>
   <hgroup>
     <h1>"Your account"</h1>
-    <p>"Housemates see you as {@name}. They never see your email address."</p>
+    <p>
+      "Housemates see you as {@name}, and see your email address. Nobody else is shown that address."
+    </p>
   </hgroup>
   <form
     class="card"

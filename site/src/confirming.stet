@@ -1,9 +1,10 @@
 // Asking someone to confirm who is in the house.
 import calls
+import locale
 import widgets/dialog
 import ../../src/figures
 import ../../src/houses { HouseView }
-import ./housemates_card { PeopleToConfirm }
+import ./housemates_card { PeopleToConfirm, address_of }
 import ./progress { is_full, is_last }
 
 // For someone whose sealed figures are unconfirmed. It shows nothing while a place is free.
@@ -12,7 +13,10 @@ pub view ConfirmationPrompt(house: HouseView) {
 
   fn confirm() {
     shown_ids = @people.at_press()
-    if is_last(house) and not await warn_of_reveal("confirmation", "Confirm and reveal") { return }
+    if is_last(house) and not await warn_of_reveal(house, "confirmation", "Confirm and reveal") {
+      return
+    }
+
     await Server.figures.confirm(house.id, shown_ids) catch refusal {
       if refusal.kind is :invalid { @people.note_refusal(shown_ids) }
       fail refusal
@@ -59,10 +63,13 @@ pub helper people_shown(house: HouseView) {
   }
 }
 
-pub fn warn_of_reveal(what: Text, accept: Text) -> Bool {
+pub fn warn_of_reveal(house: HouseView, what: Text, accept: Text) -> Bool {
+  others = house.housemates
+    .filter(person => not person.is_you)
+    .map(person => "{person.name} ({address_of(person)})")
   await dialog.confirm(
     "Yours is the last {what}",
-    detail: "It reveals everyone's figures and sets the rents, for good.",
+    detail: "It reveals everyone's figures and sets the rents, for good. Yours are shown to {locale.list(others)}.",
     accept: accept,
     decline: "Not yet",
   )

@@ -32,7 +32,7 @@ view FiguresPrompt(house: HouseView, on.close) {
 
   fn seal(amounts: List<Cents>) {
     shown_ids = @people.at_press()
-    if is_last(house) and not await warn_of_reveal("answer", "Seal and reveal") { return }
+    if is_last(house) and not await warn_of_reveal(house, "answer", "Seal and reveal") { return }
     await Server.figures.seal(house.id, @decision.seen, shown_ids, amounts)
     await on.close()
   }

@@ -45,6 +45,7 @@ view NewHouseForm(earlier: Details?) {
       }
     >
       <HouseFields details={edit @draft}/>
+      <p>"Everyone who joins the house will see your email address."</p>
       <footer>
         <button type="button" on.click={router.return_to("/")}>"Cancel"</button>
         <button class="primary">"Create house"</button>

@@ -64,7 +64,7 @@ view HousemateRow(house: HouseView, person: Housemate) {
 // The people whom a confirmation would be for. `children` say what it means.
 pub view PeopleToConfirm(house: HouseView, children: view()) {
   <div class="stack to-confirm">
-    <p>children()</p>
+    <p>children() " Anyone can take any name, so check their email addresses."</p>
     <ul class="list">
       for person in house.housemates {
         <li><Avatar name={person.name}/><div><Identity person={person}/></div></li>
@@ -78,6 +78,11 @@ view Identity(person: Housemate) {
     {person.name}
     if person.is_you { " (you)" } else if person.is_host { " (host)" }
   </span>
+  <small class="address">{address_of(person)}</small>
+}
+
+pub fn address_of(person: Housemate) -> Text {
+  person.address else "joined before addresses were shown"
 }
 
 pub view InvitationCard(house_id: Str, code: Str) {
@@ -97,7 +102,9 @@ pub view InvitationCard(house_id: Str, code: Str) {
   <section class="card stack">
     <hgroup>
       <h2>"Invite the others"</h2>
-      <p>"Send this link to your housemates only. Anyone who has it can take a place."</p>
+      <p>
+        "Send this link to your housemates only. Anyone who has it can take a place, and so see your email addresses."
+      </p>
     </hgroup>
     <input aria-label="Invitation link" readonly value={@link}/>
     <div class="row">

@@ -27,7 +27,9 @@ view InvitationScreen(code: Text) at "/join/{code}" in Layout {
     } else if @own_name is some(name) {
       <div class="card stack sign-in">
         <h2>"There's a place for you"</h2>
-        <p>"Your housemates will see you as {name}."</p>
+        <p>
+          "Your housemates will see you as {name}, and will see your email address. So will anyone who joins later."
+        </p>
         <button
           class="primary"
           on.click={
