@@ -79,11 +79,11 @@ pub fn check_may_enter_another(db: State, user_id: Str) {
 // Only a housemate of its owner's gets it. There's none for someone who joined before they were
 // saved.
 pub fn address(db: State, viewer_id: Str, house_id: Str, owner_id: Str) -> Text? {
-  claim if result is not none {
-    db.houses.get(house_id) is some(it)
+  claim (result is not none)
+    == (db.houses.get(house_id) is some(it)
       and it.housemates.has(viewer_id)
       and it.housemates.has(owner_id)
-  }
+      and db.addresses.get((house_id, owner_id))?.owner == owner_id)
 
   saved = try db.houses.get(house_id)
   if not saved.housemates.has(viewer_id) or not saved.housemates.has(owner_id) { return none }

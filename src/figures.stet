@@ -82,7 +82,7 @@ export mutation confirm(edit db: State, edit tx: Tx, id: Text, shown_ids: List<T
 
 // If it's the last, this saves the result too.
 fn save_confirmation(edit db: State, tx: Tx, id: Str, house: House) {
-  db.confirmations.put((id, tx.user_id), Confirmation { housemates: house.housemates })
+  db.confirmations.put((id, tx.user_id), Confirmation.of(house))
   everyones = access.all_figures(db, id) else return
 
   // So what `fair_split` requires can't stop the last confirmation.

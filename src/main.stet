@@ -31,6 +31,9 @@ claim never uses access.own_figures except [
   state.State.rules,
 ]
 
+// Only these make a confirmation, and each claims that its sender was shown the people in it.
+claim never uses state.Confirmation.of except [figures.confirm, figures.seal]
+
 // Only a house's own view has addresses.
 claim never uses access.address except [houses.one]
 

@@ -184,7 +184,12 @@ pub fn create_tells_nothing(edit worlds: Worlds, details: Details) -> ProofOnly<
   proved require worlds.start_alike()
   claim result
 
-  worlds.change_alike((edit db, edit tx) => houses.create(edit db, edit tx, details))
+  is_alike = worlds.change_alike((edit db, edit tx) => houses.create(edit db, edit tx, details))
+  prove every id: Text { identical(worlds.db.houses.row(id), worlds.other.houses.row(id)) }
+  prove identical(worlds.db.houses, worlds.other.houses)
+  prove every key: (Text, Text) { identical(worlds.db.addresses.row(key), worlds.other.addresses.row(key)) }
+  prove identical(worlds.db.addresses, worlds.other.addresses)
+  is_alike
 }
 
 pub fn update_tells_nothing(edit worlds: Worlds, id: Text, change: Edit<Details>) -> ProofOnly<Bool>
@@ -206,7 +211,12 @@ pub fn join_tells_nothing(edit worlds: Worlds, code: Text) -> ProofOnly<Bool> fa
   proved require worlds.start_alike()
   claim result
 
-  worlds.change_alike((edit db, edit tx) => housemates.join(edit db, edit tx, code))
+  is_alike = worlds.change_alike((edit db, edit tx) => housemates.join(edit db, edit tx, code))
+  prove every id: Text { identical(worlds.db.houses.row(id), worlds.other.houses.row(id)) }
+  prove identical(worlds.db.houses, worlds.other.houses)
+  prove every key: (Text, Text) { identical(worlds.db.addresses.row(key), worlds.other.addresses.row(key)) }
+  prove identical(worlds.db.addresses, worlds.other.addresses)
+  is_alike
 }
 
 pub fn replace_link_tells_nothing(edit worlds: Worlds, id: Text) -> ProofOnly<Bool> fails nothing {
@@ -284,7 +294,24 @@ pub fn confirm_tells_nothing(
   proved require worlds.start_alike()
   claim result
 
-  worlds.change_alike((edit db, edit tx) => figures.confirm(edit db, edit tx, id, shown_ids))
+  is_alike =
+    worlds.change_alike((edit db, edit tx) => figures.confirm(edit db, edit tx, id, shown_ids))
+
+  // If this reveals some other house, it does so in both worlds, with the same result.
+  prove if id != worlds.secret.house_id {
+    worlds.db.is_revealed(id) == worlds.other.is_revealed(id)
+  }
+
+  prove if id != worlds.secret.house_id {
+    worlds.db.outcomes.row(id)?.figures == worlds.other.outcomes.row(id)?.figures
+  }
+
+  prove if id != worlds.secret.house_id {
+    identical(worlds.db.outcomes.row(id), worlds.other.outcomes.row(id))
+  }
+
+  prove if id != worlds.secret.house_id { identical(worlds.db.outcomes, worlds.other.outcomes) }
+  is_alike
 }
 
 // ## Replies

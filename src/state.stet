@@ -64,7 +64,12 @@ pub HouseIndexes is store.Indexes<Text, House> {
 pub data Answer { figures: List<Cents> }
 
 // The people to whom one housemate has agreed to open their figures, by user id.
-pub data Confirmation { housemates: List<Text> }
+pub type Confirmation { pub readonly housemates: List<Text> }
+pub Confirmation is store.Row
+
+pub fn Confirmation.of(house: House) -> Confirmation {
+  Confirmation { housemates: house.housemates }
+}
 
 // What the reveal shows. `figures` has each housemate's answer, in the order that they joined.
 pub data Outcome { figures: List<List<Cents>>, split: Split, revealed_at: Moment }

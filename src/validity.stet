@@ -4,7 +4,10 @@ import ./access
 import ./state { House, Outcome, State }
 
 pub spec fn is_valid(db: State) -> Bool {
-  has_no_repeats(db) and has_valid_answers(db) and has_valid_outcomes(db)
+  has_no_repeats(db)
+    and has_valid_answers(db)
+    and has_valid_outcomes(db)
+    and has_no_overdue_reveal(db)
 }
 
 pub proof fn new_state_is_valid() { claim is_valid(State {}) }
@@ -31,6 +34,13 @@ pub spec fn has_valid_answers(db: State) -> Bool {
         and sealed.size == house.details.terms.rooms.size
         and sealed.sum() == house.details.terms.total.units
     }
+  }
+}
+
+// No house is left unrevealed with everyone's figures and confirmations.
+spec fn has_no_overdue_reveal(db: State) -> Bool {
+  every id: Text {
+    if db.is_everyone_ready(id) { db.outcomes.row(id) is not none }
   }
 }
 
