@@ -1,0 +1,2 @@
+
+1094695443 17173 30 2 4657
