@@ -48,6 +48,7 @@ export mutation seal(
   }
 
   db.answers.put((id, tx.user_id), Private(tx.user_id, Answer { figures }))
+  prove if has_valid_answers(old db) { has_valid_answers(db) }  // which the reveal relies on
   if house.is_full() and house.has_just(shown_ids) {
     save_confirmation(edit db, tx, id, house)
   } else {
@@ -82,6 +83,8 @@ export mutation confirm(edit db: State, edit tx: Tx, id: Text, shown_ids: List<T
 
 // If it's the last, this saves the result too.
 fn save_confirmation(edit db: State, tx: Tx, id: Str, house: House) {
+  claim db.confirmations.get((id, tx.user_id))?.housemates == house.housemates
+
   db.confirmations.put((id, tx.user_id), Confirmation.of(house))
   everyones = access.all_figures(db, id) else return
 

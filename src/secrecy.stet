@@ -185,9 +185,15 @@ pub fn create_tells_nothing(edit worlds: Worlds, details: Details) -> ProofOnly<
   claim result
 
   is_alike = worlds.change_alike((edit db, edit tx) => houses.create(edit db, edit tx, details))
-  prove every id: Text { identical(worlds.db.houses.row(id), worlds.other.houses.row(id)) }
+  prove every id: Text {
+    identical(worlds.db.houses.row(id), worlds.other.houses.row(id))
+  }
+
   prove identical(worlds.db.houses, worlds.other.houses)
-  prove every key: (Text, Text) { identical(worlds.db.addresses.row(key), worlds.other.addresses.row(key)) }
+  prove every key: (Text, Text) {
+    identical(worlds.db.addresses.row(key), worlds.other.addresses.row(key))
+  }
+
   prove identical(worlds.db.addresses, worlds.other.addresses)
   is_alike
 }
@@ -212,9 +218,15 @@ pub fn join_tells_nothing(edit worlds: Worlds, code: Text) -> ProofOnly<Bool> fa
   claim result
 
   is_alike = worlds.change_alike((edit db, edit tx) => housemates.join(edit db, edit tx, code))
-  prove every id: Text { identical(worlds.db.houses.row(id), worlds.other.houses.row(id)) }
+  prove every id: Text {
+    identical(worlds.db.houses.row(id), worlds.other.houses.row(id))
+  }
+
   prove identical(worlds.db.houses, worlds.other.houses)
-  prove every key: (Text, Text) { identical(worlds.db.addresses.row(key), worlds.other.addresses.row(key)) }
+  prove every key: (Text, Text) {
+    identical(worlds.db.addresses.row(key), worlds.other.addresses.row(key))
+  }
+
   prove identical(worlds.db.addresses, worlds.other.addresses)
   is_alike
 }
