@@ -3,7 +3,10 @@
 ## Rules that must always hold
 The result:
 - Everyone gets one room, and no other assignment has a higher combined value.
-- My rent is my own figure for my room, less an equal part of the surplus, to the cent.
+- Under Equal gain, my rent is my own figure for my room, less an equal part of the surplus, to the cent.
+- Under No envy, it's my own figure, less my sweetener, less an equal part of what the sweeteners leave of the surplus. They're the smallest, of zero or more, at which nobody would gain more from another room than from their own. My gain from a room is my figure for it less its rent.
+- Under No envy, by my own figures, no other room at its rent beats mine by more than a cent.
+- My rent is only ever set by the method that I confirmed. The method never changes who gets which room.
 - The rents add up exactly to the total.
 - I never pay more than I said my room was worth.
 - Every housemate is shown the whole result, with each share beside the right person.
@@ -20,37 +23,43 @@ The figures:
 - Nobody else learns my figures unless I myself confirmed exactly the people who are in the house at the reveal, whatever the order of joining, leaving, removing and answering.
 - A house is revealed as soon as it's full and has everyone's figures and confirmations, and no sooner. The result is made from just those figures.
 - My figures are never used for a rent or for rooms other than the ones that I saw.
-- After the reveal nothing changes: not a figure, a rent, a room or who is in the house.
+- After the reveal nothing changes: not a figure, a rent, a room, the method or who is in the house.
 
 The confirmations:
 - Only I can confirm for myself, and only with sealed figures in a full house. Sealing in a full house confirms too.
-- A confirmation is for the people whom my page showed. If the house has others when it arrives, even under the same names, it's refused. Figures that arrive that way are sealed, but unconfirmed.
-- Every confirmation is withdrawn when anyone leaves or is removed, or the figures are all cleared. Taking my figures back withdraws mine. Nobody else can withdraw it in any other way.
+- A confirmation is for the people and the method that my page showed. If the house has the other method when it arrives, or other people, even under the same names, it's refused. Figures that arrive that way are sealed, but unconfirmed.
+- Every confirmation is withdrawn when anyone leaves or is removed, the method changes, or the figures are all cleared. Changing the method back restores none. Taking my figures back withdraws mine. Nobody else can withdraw it in any other way.
 
 Who may see and do what:
 
 | Who | Sees | May, until the reveal |
 |-|-|-|
 | Anyone with an account | Nothing of other people's houses, not even that they exist | Set up a house, and so be its host |
-| Anyone with a house's invitation link | Its name, its host's name, its rent and its rooms, while it has a free place | Sign in and join it |
-| A housemate | The house, who is in it, their email addresses, who has answered and confirmed, and their own figures. After the reveal, all the figures and rents | Give, change or take back their own figures, confirm, and leave |
-| The host, who is a housemate too | The same, and the invitation link | Edit or delete the house, replace its link, and remove a housemate. The host can't leave |
+| Anyone with a house's invitation link | Its name, its host's name, its rent, its rooms and its method, while it has a free place | Sign in and join it |
+| A housemate | The house, who is in it, their email addresses, who has answered and confirmed, and their own figures. After the reveal, all the figures, sweeteners and rents | Give, change or take back their own figures, confirm, and leave |
+| The host, who is a housemate too | The same, and the invitation link | Edit or delete the house, change its method, replace its link, and remove a housemate. The host can't leave |
 
 Nobody is in charge of the site as a whole, so there's no admin who could look inside a house.
 
 ## Other rules that a user would notice
-- The spec's sum is kept even where it gives a rent below zero, and the result then says who is paid. It's also kept where shading one's figures would pay, or someone would prefer another's room at its rent.
+- The host chooses the method. Equal gain is the spec's sum. It's the default, and the method of every house that was saved before there was a choice. A new round's form starts with its house's method.
+- Either method is kept even where it gives a rent below zero, and the result then says who is paid, and why. It's also kept where shading one's figures would pay.
+- The host's form, the invitation, the house and wherever I seal or confirm name the method, and say what it promises. The last warning names it, and so does the result, also when copied or printed.
+- Under No envy, the result shows each sweetener, or says that nobody needed one. For each above zero, it names the room that its owner would prefer if theirs alone were a cent less: the earliest listed, if there are several.
+- Every result lists my figure, the rent and my gain for each room. If another room beats mine by more than a cent, it names the best, the earliest listed in a tie, and the difference. That's printed too, but the copied result has no figures, gains or sweeteners.
 - The reveal needs no button of the host's, and shows the housemates every figure. Whoever's page shows that they're the last is warned first.
 - A house has 2 to 5 bedrooms, and waits for as many people. A couple answers as one.
 - If several assignments tie, the one whose lowest figure is highest wins, counting each person's figure for the room that they'd get. It goes by figures and not by rents, so that an odd cent never decides a room. If that ties too, the first to join gets the earliest-listed room that any of those assignments gives them, then the second, and so on.
 - If the surplus doesn't divide evenly, those who joined last each get one cent more off.
-- Changing the rent, the currency or anything about the rooms clears everyone's figures. Renaming the house doesn't.
+- Changing the rent, the currency or anything about the rooms clears everyone's figures. Renaming the house or changing its method doesn't. The host is warned of what an edit clears or withdraws.
+- Once a house's method has been changed, anyone who is asked to confirm sealed figures there is told when that last happened, even if they're being asked for another reason.
 - The host can't leave fewer rooms than there are housemates.
 - Someone who leaves or is removed loses their figures. The others keep theirs.
 - Removing a housemate replaces the invitation link, so that they can't come back with the old one.
-- A confirmation that arrives late still counts if the same people are in the house, even if one of them has left and come back.
-- New figures from a page that showed other people also withdraw a confirmation that their sender had already given.
-- If someone is replaced while a page is asking me to seal or confirm, my next press is stopped once, and I'm told to look again. What I've typed stays.
+- A confirmation that arrives late still counts if the house has the same people and method, even if someone has left and come back, or the method has changed and changed back.
+- New figures from a page that showed other people or the other method also withdraw a confirmation that their sender had already given.
+- If someone is replaced or the method changes while a page is asking me to seal or confirm, my next press is stopped once, and I'm told to look again. That's so even if it has changed back. What I've typed stays.
+- If a house is waiting for me, it says "you", ahead of the others' names.
 - While a place is free, someone who has sealed is shown as yet to confirm, but the house doesn't say that it's waiting for them.
 - An address is shown in a house if its owner was told so before they set it up or joined it. Someone who joined before addresses were shown has none in that house, and the page says so.
 - Addresses are beside names in the list of housemates, and wherever someone is asked to confirm. An invitation and the result, copied or not, show none.
