@@ -67,7 +67,7 @@ test "the house and the list say who has yet to confirm, once there's no free pl
     false_cy.send(home.sealing(cy_says))
     ann = home.open(home.ann)
     expect ann.texts(css(".housemates .status")) == ["Still thinking", "Yet to confirm", "Ready"]
-    expect ann.is_visible("Waiting for Ann and Bo")
+    expect ann.is_visible("Waiting for you and Bo")
     ann.click("Seal my figures")
     expect ann.is_visible("Waiting for Bo")
     ann.visit("/")
@@ -77,6 +77,15 @@ test "the house and the list say who has yet to confirm, once there's no free pl
     expect list.texts(css(".progress > *")) == ["Your turn", "Confirm who is in the house"]
     expect bo.is_visible("Confirm these housemates")
     expect bo.texts(css(".to-confirm li > div"))[2] == "Cy ann2@example.com"
+  })
+}
+
+test "a house that's waiting for its viewer says so first" with test_tabs {
+  play(() => {
+    home = Household.without_cy()
+    expect home.open(home.bo).is_visible("Waiting for you, Ann, and 1 more to join")
+    _ = home.cy.send(Server.housemates.join(home.code))
+    expect home.open(home.bo).is_visible("Waiting for you, Ann, and Cy")
   })
 }
 

@@ -22,7 +22,8 @@ pub fn waiting_for(house: HouseView) -> Text {
     } else {
       not person.has_answered
     })
-    .map(person => person.name)
+    .sorted_by(person => not person.is_you)
+    .map(person => if person.is_you { Text("you") } else { person.name })
   free_places = house.details.terms.rooms.size - house.housemates.size
   if free_places > 0 { awaited.push("{free_places} more to join") }
   "Waiting for {locale.list(awaited)}"
