@@ -47,6 +47,17 @@ h1, h2, h3, dialog p { overflow-wrap: anywhere }
 .sign-in-again::backdrop { background: var(--background) }
 fieldset[name=code] { display: contents }
 
+/* In the result's tables, names wrap, even in a heading. */
+.working > section { container-type: inline-size }
+.working :is(th, th *, .wrap) { white-space: normal; overflow-wrap: anywhere }
+
+/* Here the rows aren't cards. Amounts can't wrap, so the type shrinks until five of them fit. */
+@media print, (width > 48rem) {
+  .working table { font-size: min(14px, 100cqi / (3 * var(--amount-length) + 22)) }
+  .working :is(th, td) { min-width: 7em; padding-inline: .5em; font-size: inherit }
+  .working th { padding-block: .5em; vertical-align: bottom }
+}
+
 /* The last row of the table of rents has the totals. */
 tr:has(.together) { --row-background: var(--plaster); font-weight: 600 }
 

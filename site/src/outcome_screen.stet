@@ -6,7 +6,7 @@ import ../../src/houses { HouseView, OutcomeView, Share }
 import ./amounts { money }
 import ./house_drawing { HouseDrawing }
 import ./layout { copy_text }
-import ./working { FiguresTable, RentsTable }
+import ./working { Working }
 
 pub view RevealedHouse(house: HouseView, outcome: OutcomeView) {
   live terms = house.details.terms
@@ -46,8 +46,7 @@ pub view RevealedHouse(house: HouseView, outcome: OutcomeView) {
         "So the others' rents include {money(0 - share.rent, @terms.currency)} that goes to {share.person.name}."
       </p>
     }
-    <FiguresTable terms={@terms} shares={outcome.shares}/>
-    <RentsTable terms={@terms} shares={outcome.shares}/>
+    <Working terms={@terms} shares={outcome.shares}/>
   </div>
 }
 

@@ -1,2 +1,2 @@
-.chosen, .passed-over { display: inline-flex; align-items: center; gap: .25rem; padding: .2rem .5rem }
+.chosen, .passed-over { display: inline-flex; align-items: center; gap: .25em; padding: .2em .5em }
 .chosen { border-radius: 1rem; background: var(--room-tint) }

@@ -6,12 +6,22 @@ import ../../share/terms { Terms }
 import ../../src/houses { Share }
 import ./amounts { money }
 
+pub view Working(terms: Terms, shares: List<Share>) {
+  // An amount that's about the whole rent, and has cents, takes the most room.
+  live amount_length = money(terms.total.units / 100 * 100 + 99, terms.currency).char_count()
+
+  <div class="stack working" style.--amount-length="{@amount_length}">
+    <FiguresTable terms={terms} shares={shares}/>
+    <RentsTable terms={terms} shares={shares}/>
+  </div>
+}
+
 fn combined_value(shares: [Share]) -> Int { shares.sum(share => share.figures[share.room]) }
 
 data FiguresRow { position: Int, name: Text }
 FiguresRow is fields.Fields
 
-pub view FiguresTable(terms: Terms, shares: List<Share>) {
+view FiguresTable(terms: Terms, shares: List<Share>) {
   live rows = List.filled_by(shares.size, position => FiguresRow {
     position,
     name: shares[position].person.name,
@@ -96,7 +106,7 @@ fn rents_rows(terms: Terms, shares: [Share]) -> List<RentsRow> {
   rows + [together]
 }
 
-pub view RentsTable(terms: Terms, shares: List<Share>) {
+view RentsTable(terms: Terms, shares: List<Share>) {
   live surplus = combined_value(shares) - terms.total.units
   live columns = [
     data_table.column("name", "Housemate", sortable: false, cell_class: "wrap"),

@@ -1,0 +1,62 @@
+// The result's tables have to fit, however long its names and amounts are.
+import test_tabs { BrowserTab, css }
+import server/scenarios
+import ../share/terms { Cents, Details, Money, Rent, Room, Terms }
+import ./account { joined_as }
+import ./household { code_of, seal_in }
+import ./housemates
+import ./houses
+import ./main { play }
+
+with scenarios, test_tabs
+
+// Five people and five rooms are named so, with a number. Each person moves the figures along.
+data Sample { person: Text, room: Text, figures: List<Cents>, currency: terms.Currency }
+
+const wordy = Sample {
+  person: "Alexandra ",
+  room: "Garden room by the kitchen ",
+  figures: [150_002, 100_000, 60_000, 100_000, 89_998],
+  currency: :usd,
+}
+
+const widest = Sample {
+  person: "W".repeat(39),
+  room: "W".repeat(29),
+  figures: [999_999_995, 1, 1, 1, 1],
+  currency: :chf,
+}
+
+fn open_result(sample: Sample) -> BrowserTab {
+  people = List.filled_by(5, i => joined_as("{sample.person}{i}", mailbox: "person{i}"))
+  agreed = Terms {
+    total: Rent(Money.units(sample.figures.sum())),
+    currency: sample.currency,
+    rooms: List.filled_by(5, room => Room { id: room, name: "{sample.room}{room}" }),
+  }
+
+  id = people[0].send(Server.houses.create(Details { name: "Oak Lane", terms: agreed }))
+  for person in people {
+    _ = person.send(Server.housemates.join(code_of(people[0], id)))
+  }
+
+  for i, person in people {
+    seal_in(person, id, sample.figures[i..] + sample.figures[..i])
+  }
+
+  people[1].open_tab("/houses/{id}")
+}
+
+test "every table in the result fits a phone, a small window and a sheet of paper" {
+  set_time_limit(2m)
+  play(() => {
+    tab = open_result(each(wordy, widest))
+
+    // 769 is the narrowest screen on which the rows aren't cards.
+    for (width, is_printing) in [(320, false), (769, false), (900, false), (680, true)] {
+      tab.resize(width, 800)
+      tab.set_printing(is_printing)
+      expect not tab.overflows_horizontally(css("main, .card, :has(> table), td, th"))
+    }
+  })
+}
