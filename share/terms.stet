@@ -21,6 +21,12 @@ pub table Currency | code: Str | label: Str {
   inr              | "INR"     | "Indian rupees"
 }
 
+// How the rents are set. It makes no difference to who gets which room.
+pub table Method | label: Str {
+  equal_gain | "Equal gain"
+  no_envy | "No envy"
+}
+
 pub type HouseName = Text
   where not it.is_blank() and it.char_count() <= 60, "Name the house, in up to 60 characters."
 

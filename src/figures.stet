@@ -93,7 +93,7 @@ fn save_confirmation(edit db: State, tx: Tx, id: Str, house: House) {
     is_square(everyones) and everyones.all(row => row.sum() == house.details.terms.total.units)
   }
 
-  shares = fair_split(everyones, house.details.terms.total.units)
+  shares = fair_split(everyones, house.details.terms.total.units, :equal_gain)
   db.outcomes.insert(id, Outcome { figures: everyones, split: shares, revealed_at: tx.now })
 }
 

@@ -236,6 +236,6 @@ pub fn outcome_follows_from_the_figures(before: State, after: State) -> Bool {
     outcome = new_outcome else return true
     house = after.houses.get(id) else return false
     access.all_figures(after, id) == outcome.figures
-      and outcome.split == fair_split(outcome.figures, house.details.terms.total.units)
+      and outcome.split == fair_split(outcome.figures, house.details.terms.total.units, :equal_gain)
   })
 }

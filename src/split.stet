@@ -1,11 +1,15 @@
 // Turns everyone's figures into rooms and rents. All amounts are in cents.
-import ../share/terms { Cents }
+import ../share/terms { Cents, Method }
 import ./assignment { combined_value, is_assignment, is_square, wins_tie }
+import ./sweeteners
 
 // Each person's room, and what they pay for it. A rent can be below zero (see NOTES.md).
-pub data Split { rooms: List<Int>, rents: List<Int> }
+// `sweeteners` is empty under Equal gain.
+pub data Split { rooms: List<Int>, rents: List<Int>, sweeteners: List<Int> = [] }
 
-pub fn fair_split(figures: [List<Cents>], total: Cents) -> Split {
+pub fn Split.sweetener(self, person: Int) -> Int { @sweeteners.get(person) else 0 }
+
+pub fn fair_split(figures: [List<Cents>], total: Cents, method: Method) -> Split {
   require is_square(figures) and figures.all(row => row.sum() == total)
 
   spec people = figures.size
@@ -26,20 +30,19 @@ pub fn fair_split(figures: [List<Cents>], total: Cents) -> Split {
     }
   }
 
-  // Each rent is the person's own figure less an equal part of the surplus, to within a cent.
+  // Each rent is the person's own figure, less their sweetener, less an equal part of what's left
+  // of the surplus, to within a cent.
+  claim result.sweeteners.size == if method == :no_envy { people } else { 0 }
   claim result.rents.size == people
   claim every person in 0..people {
-    discount = figures[person][result.rooms[person]] - result.rents[person]
-    surplus = combined_value(figures, result.rooms) - total
-    surplus - people < discount * people < surplus + people
+    left = combined_value(figures, result.rooms) - total - result.sweeteners.sum()
+    left - people < equal_part(figures, result, person) * people < left + people
   }
 
-  // Someone who joined later gets as much off as someone who joined earlier, or one cent more.
+  // Someone who joined later gets as large a part as someone who joined earlier, or one cent more.
   claim every later in 0..people {
     every earlier in 0..later {
-      laters_discount = figures[later][result.rooms[later]] - result.rents[later]
-      earliers_discount = figures[earlier][result.rooms[earlier]] - result.rents[earlier]
-      0 <= laters_discount - earliers_discount <= 1
+      0 <= equal_part(figures, result, later) - equal_part(figures, result, earlier) <= 1
     }
   }
 
@@ -53,38 +56,55 @@ pub fn fair_split(figures: [List<Cents>], total: Cents) -> Split {
   claim never panics except ["deep recursion"]
 
   rooms = assignment.best(figures)
-  proof some_assignment_covers(figures, total)
-  Split { rents: rents_for(assignment.own_figures(figures, rooms), total), rooms }
+  own = assignment.own_figures(figures, rooms)
+  match method {
+    :equal_gain => {
+      proof some_assignment_covers(figures, total)
+      Split { rents: rents_for(own, total), rooms }
+    }
+    :no_envy => {
+      offered = sweeteners.smallest(figures, rooms)
+      sweetened = List.filled_by(own.size, person => Cents(own[person] - offered[person]))
+      Split { rents: rents_for(sweetened, total), rooms, sweeteners: offered }
+    }
+  }
 }
 
-// Any cents that don't divide evenly come off the rents of those who are last in the list.
-fn rents_for(own_figures: [Cents], total: Cents) -> List<Int> {
-  require 1 <= own_figures.size <= terms.max_rooms
-  proved require own_figures.sum() >= total
-  claim result.size == own_figures.size and result.sum() == total
+// What comes off someone's own figure, besides their sweetener.
+spec fn equal_part(figures: [List<Cents>], shares: Split, person: Int) -> Int {
+  require is_square(figures) and is_assignment(shares.rooms, figures.size, figures.size)
+  require 0 <= person < figures.size and shares.rents.size == figures.size
+
+  figures[person][shares.rooms[person]] - shares.sweetener(person) - shares.rents[person]
+}
+
+// Takes the same off each price, so that they make the total. Any cents that don't divide evenly
+// come off the rents of those who are last in the list.
+fn rents_for(prices: [Cents], total: Cents) -> List<Int> {
+  require 1 <= prices.size <= terms.max_rooms
+  proved require prices.sum() >= total
+  claim result.size == prices.size and result.sum() == total
   claim every person in 0..result.size {
-    excess = (own_figures[person] - result[person]) * result.size - (own_figures.sum() - total)
+    excess = (prices[person] - result[person]) * result.size - (prices.sum() - total)
     0 - result.size < excess < result.size
   }
 
   claim every later in 0..result.size {
     every earlier in 0..later {
-      0 <= (own_figures[later] - result[later]) - (own_figures[earlier] - result[earlier]) <= 1
+      0 <= (prices[later] - result[later]) - (prices[earlier] - result[earlier]) <= 1
     }
   }
 
-  people = own_figures.size
-  surplus = own_figures.sum() - total
+  people = prices.size
+  surplus = prices.sum() - total
   first_with_odd_cent = people - surplus % people
   var rents = List<Int>()
-  for person, figure in own_figures {
+  for person, price in prices {
     invariant rents.sum()
-      == own_figures[..person].sum()
-        - person * (surplus / people)
-        - max(0, person - first_with_odd_cent)
+      == prices[..person].sum() - person * (surplus / people) - max(0, person - first_with_odd_cent)
 
     odd_cent = if person >= first_with_odd_cent { 1 } else { 0 }
-    rents.push(figure - surplus / people - odd_cent)
+    rents.push(price - surplus / people - odd_cent)
   }
 
   rents
