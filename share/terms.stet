@@ -43,7 +43,7 @@ pub type Rooms = List<Room> where min_rooms <= it.size <= max_rooms, "List 2 to 
 // Everything that a housemate's figures depend on. Whenever it changes, they're cleared.
 pub data Terms { total: Rent, currency: Currency = :usd, rooms: Rooms }
 
-pub data Details { name: HouseName, terms: Terms }
+pub data Details { name: HouseName, terms: Terms, method: Method = :equal_gain }
 
 // Whether there's a figure for each room, and they add up to the total.
 pub fn Terms.is_divided_by(self, figures: [Cents]) -> Bool {

@@ -60,7 +60,7 @@ fn settle_a_flat(host: TestClient, housemate: TestClient, details: Details) {
   host.send(Server.housemates.remove(id, host.send(Server.houses.one(id)).housemates[1].id))
   seal_in(host, id, [200_000, 100_000])
   _ = housemate.send(Server.housemates.join(code_of(host, id)))
-  host.send(Server.figures.confirm(id, ids_in(host, id)))
+  host.send(Server.figures.confirm(id, ids_in(host, id), :equal_gain))
   seal_in(housemate, id, [160_001, 139_999])
 }
 

@@ -2,7 +2,7 @@
 // each step, the server has to agree with a model of the rules in NOTES.md.
 import calls { Edit, Seen }
 import server/scenarios { Reply, TestClient }
-import ../share/terms { Details }
+import ../share/terms { Details, Method }
 import ./account { joined }
 import ./figures
 import ./household { code_of, elm_street, ids_in }
@@ -12,51 +12,66 @@ import ./main { play }
 
 // Ann is the host.
 type Person = ann | bo | cy | di
-type Deed = join | leave | be_removed | seal | confirm | take_back | change_rooms | rename
 
-// A deed is done from a page that has missed the last `lag` changes of people.
+type Deed =
+  | join
+  | leave
+  | be_removed
+  | seal
+  | confirm
+  | take_back
+  | change_rooms
+  | change_method
+  | rename
+
+// A deed is done from a page that has missed the last `lag` changes of people or method.
 type Lag = Int where 0 <= it <= 2
 data Step { person: Person, deed: Deed, lag: Lag }
 type Steps = List<Step> where it.size <= 24
 
+data Page { people: List<Person>, method: Method }
+
 data Model {
   people: List<Person> = [:ann],
-  earlier_people: List<List<Person>> = [],  // latest first
+  method: Method = :equal_gain,
+  earlier_pages: List<Page> = [],  // latest first
   sealed: Set<Person> = Set(),
   confirmed: Set<Person> = Set(),
 }
 
 fn Model.is_revealed(self) -> Bool { @confirmed.size == 3 }
 
-fn Model.shown(self, lag: Lag) -> List<Person> {
-  if lag == 0 { @people } else { @earlier_people.get(lag - 1) else [] }
+fn Model.shown(self, lag: Lag) -> Page {
+  if lag == 0 { return Page { people: @people, method: @method } }
+  @earlier_pages.get(lag - 1) else Page { people: [], method: :equal_gain }
 }
 
 // Returns whether the step is accepted.
 fn Model.apply(edit self, step: Step) -> Bool {
   (person, shown) = (step.person, @shown(step.lag))
   if step.deed == :join and not @people.has(person) and @people.size < 3 {
-    @earlier_people.insert(0, @people)
+    @earlier_pages.insert(0, @shown(0))
     @people.push(person)
   }
 
   if not @people.has(person) or (@is_revealed() and step.deed != :join) { return false }
-  saw_full_house = @people.size == 3 and @people.all(other => shown.has(other))
+  may_confirm =
+    @people.size == 3 and @people.all(other => shown.people.has(other)) and shown.method == @method
   match step.deed {
     :join => {}
     :leave | :be_removed => {
       if person == :ann { return false }
-      @earlier_people.insert(0, @people)
+      @earlier_pages.insert(0, @shown(0))
       @people.retain(other => other != person)
       @sealed.swap_remove(person)
       @confirmed = Set()
     }
     :seal => {
       @sealed.add(person)
-      if saw_full_house { @confirmed.add(person) } else { @confirmed.swap_remove(person) }
+      if may_confirm { @confirmed.add(person) } else { @confirmed.swap_remove(person) }
     }
     :confirm => {
-      if not saw_full_house or not @sealed.has(person) { return false }
+      if not may_confirm or not @sealed.has(person) { return false }
       @confirmed.add(person)
     }
     :take_back => {
@@ -68,10 +83,20 @@ fn Model.apply(edit self, step: Step) -> Bool {
       @sealed = Set()
       @confirmed = Set()
     }
+    :change_method => {
+      if person != :ann { return false }
+      @earlier_pages.insert(0, @shown(0))
+      @method = other_than(@method)
+      @confirmed = Set()
+    }
     :rename => return person == :ann
   }
 
   true
+}
+
+fn other_than(method: Method) -> Method {
+  if method == :no_envy { :equal_gain } else { :no_envy }
 }
 
 // `clients` and `user_ids` are in the order of Person's cases.
@@ -98,21 +123,26 @@ fn RealHouse.new() -> RealHouse {
   }
 }
 
-fn RealHouse.send(self, step: Step, shown: [Person]) -> Reply {
+fn RealHouse.send(self, step: Step, shown: Page) -> Reply {
   client = @clients[Int(step.person)]
-  shown_ids = shown.map(person => @user_ids[Int(person)])
+  shown_ids = shown.people.map(person => @user_ids[Int(person)])
   match step.deed {
     :join => client.post_call(Server.housemates.join(@code))
     :leave => client.post_call(Server.housemates.leave(@id))
     :be_removed => @clients[0].post_call(Server.housemates.remove(@id, @user_ids[Int(step.person)]))
-    :seal => client.post_call(Server.figures.seal(@id, Seen.of(@details.terms), shown_ids, [
-      300_000, 0, 0,
-    ]))
-    :confirm => client.post_call(Server.figures.confirm(@id, shown_ids))
+    :seal => client.post_call(
+      Server.figures.seal(@id, Seen.of(@details.terms), shown_ids, shown.method, [300_000, 0, 0])
+    )
+    :confirm => client.post_call(Server.figures.confirm(@id, shown_ids, shown.method))
     :take_back => client.post_call(Server.figures.take_back(@id))
-    :change_rooms | :rename => {
+    :change_rooms | :change_method | :rename => {
       var edited = copy @details
-      if step.deed == :rename { edited.name += "!" } else { edited.terms.rooms.swap(0, 1) }
+      match step.deed {
+        :change_rooms => edited.terms.rooms.swap(0, 1)
+        :change_method => edited.method = other_than(edited.method)
+        else => edited.name += "!"
+      }
+
       client.post_call(Server.houses.update(@id, Edit.of(@details, edited)))
     }
   }
@@ -122,8 +152,10 @@ fn everyone_does(deed: Deed) -> List<Step> {
   Person.all.map(person => Step { person, deed, lag: 0 })
 }
 
-test "a house is revealed just when all have confirmed its people" (first: Steps, then: Steps)
-    with scenarios {
+test "a house is revealed just when all have confirmed its people and method" (
+  first: Steps,
+  then: Steps,
+) with scenarios {
   set_time_limit(5m)
   play(() => {
     var real = RealHouse(), model = Model {}
@@ -144,6 +176,7 @@ test "a house is revealed just when all have confirmed its people" (first: Steps
       expect house.housemates.map(it => (it.name, it.has_answered, it.has_confirmed))
         == model.people.map(it => (Text(it.name), model.sealed.has(it), model.confirmed.has(it)))
       expect (house.outcome is not none) == model.is_revealed()
+      expect house.details.method == model.method
       real.details = house.details
       if house.invitation_code is some(code) { real.code = code }
     }

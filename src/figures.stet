@@ -1,9 +1,9 @@
-// Giving one's figures, confirming who may see them, and taking them back. The last confirmation
-// brings the reveal.
+// Giving one's figures, confirming who may see them and the method, and taking them back. The last
+// confirmation brings the reveal.
 import calls { Seen }
 import server/backend { Tx }
 import server/private_rows { Private }
-import ../share/terms { Cents, Terms }
+import ../share/terms { Cents, Method, Terms }
 import ./access
 import ./assignment { is_square }
 import ./split { fair_split }
@@ -12,15 +12,17 @@ import ./validity { has_valid_answers }
 
 const terms_changed = "The host has changed the rent or the rooms. Look again before you answer."
 const people_changed = "The people in the house have changed. Look again before you confirm."
+const method_changed = "The method has changed. Look again before you confirm."
 
 // `seen` is what the figures were meant for. They replace any earlier ones, and are confirmed if
-// `shown_ids`, the people on the sender's page, are the full house.
+// `shown_ids`, the people on the sender's page, are the full house, and `shown_method` is its own.
 export mutation seal(
   edit db: State,
   edit tx: Tx,
   id: Text,
   seen: Seen<Terms>,
   shown_ids: List<Text>,
+  shown_method: Method,
   figures: List<Cents>,
 ) {
   // It's refused only for a reason that NOTES.md gives, and always for those.
@@ -35,10 +37,12 @@ export mutation seal(
   // What's sealed is what was sent.
   claim if succeeds { access.own_figures(db, tx.user_id, id) == figures }
 
-  // It confirms just when its sender was shown the full house.
+  // It confirms just when its sender was shown the full house and its method.
   claim if succeeds and db.houses.get(id) is some(saved) {
     db.has_confirmed(id, tx.user_id)
-      == (saved.housemates.size == saved.details.terms.rooms.size and saved.has_just(shown_ids))
+      == (saved.housemates.size == saved.details.terms.rooms.size
+        and saved.has_just(shown_ids)
+        and saved.details.method == shown_method)
   }
 
   house = access.house(db, tx.user_id, id, :answer)
@@ -49,26 +53,35 @@ export mutation seal(
 
   db.answers.put((id, tx.user_id), Private(tx.user_id, Answer { figures }))
   prove if has_valid_answers(old db) { has_valid_answers(db) }  // which the reveal relies on
-  if house.is_full() and house.has_just(shown_ids) {
+  if house.is_full() and house.has_just(shown_ids) and house.details.method == shown_method {
     save_confirmation(edit db, tx, id, house)
   } else {
     db.confirmations.remove((id, tx.user_id))
   }
 }
 
-// Agrees to open one's sealed figures to `shown_ids`, the people on the sender's page.
-export mutation confirm(edit db: State, edit tx: Tx, id: Text, shown_ids: List<Text>) {
+// Agrees to open one's sealed figures to `shown_ids`, the people on the sender's page, and to have
+// one's rent set by `shown_method`.
+export mutation confirm(
+  edit db: State,
+  edit tx: Tx,
+  id: Text,
+  shown_ids: List<Text>,
+  shown_method: Method,
+) {
   claim succeeds
     == ((old db).houses.get(id) is some(saved)
       and saved.housemates.has(tx.user_id)
       and (old db).outcomes.get(id) is none
       and saved.has_just(shown_ids)
+      and saved.details.method == shown_method
       and saved.housemates.size == saved.details.terms.rooms.size
       and (old db).answers.get((id, tx.user_id)) is not none)
   claim if succeeds { db.has_confirmed(id, tx.user_id) }
   claim identical(db.answers, (old db).answers) and identical(db.houses, (old db).houses)
 
   house = access.house(db, tx.user_id, id, :answer)
+  if house.details.method != shown_method { fail calls.invalid(method_changed) }
   if not house.has_just(shown_ids) { fail calls.invalid(people_changed) }
   if not house.is_full() {
     fail calls.invalid("You can't confirm while a place is free.")
@@ -84,6 +97,7 @@ export mutation confirm(edit db: State, edit tx: Tx, id: Text, shown_ids: List<T
 // If it's the last, this saves the result too.
 fn save_confirmation(edit db: State, tx: Tx, id: Str, house: House) {
   claim db.confirmations.get((id, tx.user_id))?.housemates == house.housemates
+  claim db.confirmations.get((id, tx.user_id))?.method == house.details.method
 
   db.confirmations.put((id, tx.user_id), Confirmation.of(house))
   everyones = access.all_figures(db, id) else return
@@ -93,7 +107,7 @@ fn save_confirmation(edit db: State, tx: Tx, id: Str, house: House) {
     is_square(everyones) and everyones.all(row => row.sum() == house.details.terms.total.units)
   }
 
-  shares = fair_split(everyones, house.details.terms.total.units, :equal_gain)
+  shares = fair_split(everyones, house.details.terms.total.units, house.details.method)
   db.outcomes.insert(id, Outcome { figures: everyones, split: shares, revealed_at: tx.now })
 }
 

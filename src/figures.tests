@@ -43,7 +43,7 @@ test "a figure below zero is refused, even if they all make the total" {
         + home.id
         + `", "seen": `
         + terms_as_json
-        + `, "shown_ids": [], "figures": `
+        + `, "shown_ids": [], "shown_method": "equal_gain", "figures": `
         + figures
         + "}"
       expect home.bo.post("/_calls/figures/seal", body).status() == status

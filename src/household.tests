@@ -1,8 +1,8 @@
 // The house and the people that most scenes start from.
-import calls { ExportCall, Seen }
+import calls { Edit, ExportCall, Seen }
 import test_tabs { BrowserTab }
 import server/scenarios { TestClient }
-import ../share/terms { Cents, Details, Room, Terms }
+import ../share/terms { Cents, Details, Method, Room, Terms }
 import ./account { joined }
 import ./figures
 import ./housemates
@@ -47,8 +47,8 @@ pub fn ids_in(person: TestClient, id: Str) -> List<Text> {
 
 // Seals these figures as such a page would.
 pub fn seal_in(person: TestClient, id: Str, cents: List<Cents>) {
-  shown = person.send(Server.houses.one(id)).details.terms
-  person.send(Server.figures.seal(id, Seen.of(shown), ids_in(person, id), cents))
+  shown = person.send(Server.houses.one(id)).details
+  person.send(Server.figures.seal(id, Seen.of(shown.terms), ids_in(person, id), shown.method, cents))
 }
 
 pub fn Household.seen_by(self, person: TestClient) -> HouseView {
@@ -56,6 +56,16 @@ pub fn Household.seen_by(self, person: TestClient) -> HouseView {
 }
 
 pub fn Household.names(self) -> List<Text> { @seen_by(@ann).housemates.map(person => person.name) }
+
+pub fn Household.method(self) -> Method { @seen_by(@ann).details.method }
+
+// The call that changes the method, and nothing else.
+pub fn Household.changing_to(self, method: Method) -> ExportCall<Details> {
+  was = @seen_by(@ann).details
+  Server.houses.update(@id, Edit.of(was, Details { ..was, method }))
+}
+
+pub fn Household.change_to(self, method: Method) { _ = @ann.send(@changing_to(method)) }
 
 pub fn Household.open(self, person: TestClient) -> BrowserTab { person.open_tab("/houses/{@id}") }
 
@@ -65,13 +75,14 @@ pub fn Household.sealing(self, dollars: [Int]) -> ExportCall<()> {
     @id,
     Seen.of(elm_street().terms),
     ids_in(@ann, @id),
+    @method(),
     dollars.map(amount => Cents(amount * 100)),
   )
 }
 
-// The call that confirms the people who are in the house now.
+// The call that confirms the people and the method that the house has now.
 pub fn Household.confirming(self) -> ExportCall<()> {
-  Server.figures.confirm(@id, ids_in(@ann, @id))
+  Server.figures.confirm(@id, ids_in(@ann, @id), @method())
 }
 
 // Ann does best in Garden, Bo in Box and Cy in Attic. That's worth 3,450, so each gets 150 off.
@@ -105,4 +116,20 @@ pub fn Household.revealed() -> Household {
 pub fn Household.rooms_and_rents(self, person: TestClient) -> List<(Int, Int)> {
   outcome = @seen_by(person).outcome else return []
   outcome.shares.map(share => (share.room, share.rent))
+}
+
+// ## Figures for which the methods differ
+
+// Ann gets the Attic, Bo the Garden and Cy the Box. Under Equal gain, Bo would rather have Ann's.
+pub const envious_figures: List<List<Int>> = [[1200, 900, 900], [1300, 1200, 500], [800, 1150, 1050]]
+pub const by_equal_gain: List<(Int, Int)> = [(0, 105_000), (1, 105_000), (2, 90_000)]
+pub const by_no_envy: List<(Int, Int)> = [(0, 110_000), (1, 100_000), (2, 90_000)]
+
+// A full house, in which people seal these figures in the order that they joined.
+pub fn Household.under(method: Method, dollars: [List<Int>]) -> Household {
+  home = Household.full()
+  home.change_to(method)
+  people = [home.ann, home.bo, home.cy]
+  for position, says in dollars { people[position].send(home.sealing(says)) }
+  home
 }

@@ -206,6 +206,8 @@ export mutation update(edit db: State, edit tx: Tx, id: Text, change: Edit<Detai
     house.terms_changed_at = tx.now
   }
 
+  if details.method != house.details.method { _ = db.confirmations.remove_range(:under(id)) }
+
   db.houses.put(id, House { ..house, details })
   details
 }

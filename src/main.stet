@@ -31,7 +31,7 @@ claim never uses access.own_figures except [
   state.State.rules,
 ]
 
-// Only these make a confirmation, and each claims that its sender was shown the people in it.
+// Only these make a confirmation, and each claims that its sender was shown all that it names.
 claim never uses state.Confirmation.of except [figures.confirm, figures.seal]
 
 // Only a house's own view has addresses.

@@ -144,13 +144,14 @@ pub fn only_own_confirmation(before: State, after: State, user_id: Str) -> Bool 
       and after.has_answered(house_id, owner_id)
       and house.housemates.size == house.details.terms.rooms.size
       and agreed.housemates == house.housemates
+      and agreed.method == house.details.method
   })
 }
 
 pub fn no_stale_confirmations(before: State, after: State) -> Bool {
   go_with_people = after.houses.all_changes(before.houses, (id, old_house, new_house) => {
     was = old_house else return true
-    (new_house is some(now) and nobody_went(was, now))
+    (new_house is some(now) and nobody_went(was, now) and now.details.method == was.details.method)
       or was.housemates.all(user_id => not after.confirmations.has((id, user_id)))
   })
 
@@ -168,7 +169,7 @@ pub fn confirmations_are_not_lost(before: State, after: State, user_id: Str) -> 
     if new_confirmation is not none or owner_id == user_id { return true }
     (some(was), some(now)) =
       (before.houses.get(house_id), after.houses.get(house_id)) else return true
-    now.details.terms != was.details.terms or not nobody_went(was, now)
+    now.details.terms != was.details.terms or now.details.method != was.details.method or not nobody_went(was, now)
   })
 }
 
@@ -180,6 +181,16 @@ pub fn revealed_only_with_consent(before: State, after: State) -> Bool {
     house = after.houses.get(id) else return false
     house.housemates.all(owner_id => {
       after.confirmations.get((id, owner_id))?.housemates == house.housemates
+    })
+  })
+}
+
+// `outcome_follows_from_the_figures` says that the house's method is the one that's used.
+pub fn rents_are_set_as_confirmed(before: State, after: State) -> Bool {
+  after.outcomes.all_changes(before.outcomes, (id, _, _) => {
+    house = after.houses.get(id) else return false
+    house.housemates.all(payer_id => {
+      after.confirmations.get((id, payer_id))?.method == house.details.method
     })
   })
 }
@@ -236,6 +247,6 @@ pub fn outcome_follows_from_the_figures(before: State, after: State) -> Bool {
     outcome = new_outcome else return true
     house = after.houses.get(id) else return false
     access.all_figures(after, id) == outcome.figures
-      and outcome.split == fair_split(outcome.figures, house.details.terms.total.units, :equal_gain)
+      and outcome.split == fair_split(outcome.figures, house.details.terms.total.units, house.details.method)
   })
 }

@@ -3,7 +3,7 @@
 import calls { Edit, Seen }
 import server/backend { Tx, User }
 import server/private_rows { Private }
-import ../share/terms { Cents, Details, Terms }
+import ../share/terms { Cents, Details, Method, Terms }
 import ./access
 import ./account
 import ./figures
@@ -272,13 +272,14 @@ pub fn seal_tells_nothing(
   id: Text,
   seen: Seen<Terms>,
   shown_ids: List<Text>,
+  shown_method: Method,
   amounts: List<Cents>,
 ) -> ProofOnly<Bool> fails nothing {
   proved require worlds.start_alike()
   claim result
 
   is_alike = worlds.change_alike(
-    (edit db, edit tx) => figures.seal(edit db, edit tx, id, seen, shown_ids, amounts)
+    (edit db, edit tx) => figures.seal(edit db, edit tx, id, seen, shown_ids, shown_method, amounts)
   )
 
   // If this reveals some other house, it does so in both worlds, with the same result.
@@ -302,12 +303,13 @@ pub fn confirm_tells_nothing(
   edit worlds: Worlds,
   id: Text,
   shown_ids: List<Text>,
+  shown_method: Method,
 ) -> ProofOnly<Bool> fails nothing {
   proved require worlds.start_alike()
   claim result
 
   is_alike =
-    worlds.change_alike((edit db, edit tx) => figures.confirm(edit db, edit tx, id, shown_ids))
+    worlds.change_alike((edit db, edit tx) => figures.confirm(edit db, edit tx, id, shown_ids, shown_method))
 
   // If this reveals some other house, it does so in both worlds, with the same result.
   prove if id != worlds.secret.house_id {

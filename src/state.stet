@@ -4,7 +4,7 @@ import server/members
 import server/private_rows { Private }
 import server/saved_state
 import server/store
-import ../share/terms { Cents, Details }
+import ../share/terms { Cents, Details, Method }
 import ./rules
 import ./split { Split }
 import ./validity
@@ -63,12 +63,17 @@ pub HouseIndexes is store.Indexes<Text, House> {
 // What each room is worth to one housemate.
 pub data Answer { figures: List<Cents> }
 
-// The people to whom one housemate has agreed to open their figures, by user id.
-pub type Confirmation { pub readonly housemates: List<Text> }
+// The people to whom one housemate has agreed to open their figures, by user id, and the method
+// that may set their rent.
+pub type Confirmation {
+  pub readonly housemates: List<Text>,
+  pub readonly method: Method = :equal_gain,
+}
+
 pub Confirmation is store.Row
 
 pub fn Confirmation.of(house: House) -> Confirmation {
-  Confirmation { housemates: house.housemates }
+  Confirmation { housemates: house.housemates, method: house.details.method }
 }
 
 // What the reveal shows. `figures` has each housemate's answer, in the order that they joined.
@@ -94,15 +99,17 @@ pub fn State.has_answered(self, house_id: Str, user_id: Str) -> Bool {
   @answers.has((house_id, user_id))
 }
 
-// A confirmation counts only for the people whom it lists.
+// A confirmation counts only for the people and the method that it names.
 pub fn State.has_confirmed(self, house_id: Str, user_id: Str) -> Bool {
   claim result
     == (@houses.get(house_id) is some(it)
       and @confirmations.get((house_id, user_id)) is some(agreed)
-      and agreed.housemates == it.housemates)
+      and agreed.housemates == it.housemates
+      and agreed.method == it.details.method)
 
   house = @houses.get(house_id) else return false
-  @confirmations.get((house_id, user_id))?.housemates == house.housemates
+  given = @confirmations.get((house_id, user_id)) else return false
+  given.housemates == house.housemates and given.method == house.details.method
 }
 
 pub fn State.is_everyone_ready(self, house_id: Str) -> Bool {
@@ -206,13 +213,13 @@ pub State is saved_state.Stored {
     proved require kept_own_confirmation
 
     kept_current = tx.keeps_rule(
-      "confirmations go when a housemate or their figures do",
+      "confirmations go when a housemate, their figures or the method does",
       rules.no_stale_confirmations(before, after),
     )
     proved require kept_current
 
     kept_confirmed = tx.keeps_rule(
-      "confirmations stay while the housemates and the terms do",
+      "confirmations stay while the housemates, the terms and the method do",
       rules.confirmations_are_not_lost(before, after, tx.user_id),
     )
     proved require kept_confirmed
@@ -222,6 +229,12 @@ pub State is saved_state.Stored {
       rules.revealed_only_with_consent(before, after),
     )
     proved require kept_consent
+
+    kept_method = tx.keeps_rule(
+      "a rent is set only by the method that its payer confirmed",
+      rules.rents_are_set_as_confirmed(before, after),
+    )
+    proved require kept_method
 
     kept_timing = tx.keeps_rule(
       "the reveal comes with the last confirmation",

@@ -63,6 +63,7 @@ test "only its host can manage a house" {
   expect broken_rule("bo", db => db.houses.put("elm", house_of(["bo", "ann"]))) == rule
   expect broken_rule("bo", db => edit_house(edit db, it => { it.details.name = "Mine" })) == rule
   expect broken_rule("bo", db => edit_house(edit db, it => { it.invitation_code = "" })) == rule
+  expect broken_rule("bo", choose_no_envy) == rule
   expect broken_rule("cy", db => db.houses.put("elm", house_of(["ann", "cy"]))) == rule
   expect broken_rule("bo", db => db.houses.put("elm", house_of(["ann"]))) is none
 }
@@ -203,20 +204,33 @@ test "only you can confirm, with figures and for the full house" {
   expect broken_rule_from(db, "bo", it => force_confirmation(edit it, "bo", ["ann", "bo", "di"]))
     == rule
   expect broken_rule("ann", it => force_confirmation(edit it, "ann", ["ann", "bo"])) == rule
+  expect broken_rule_from(db, "bo", confirm_no_envy_for_bo) == rule
 }
 
-test "confirmations go when a housemate or their figures do" {
-  rule = "confirmations go when a housemate or their figures do"
+fn confirm_no_envy_for_bo(edit db: State) {
+  db.confirmations.put(("elm", "bo"), Confirmation {
+    housemates: ["ann", "bo", "cy"],
+    method: :no_envy,
+  })
+}
+
+fn choose_no_envy(edit db: State) {
+  edit_house(edit db, it => { it.details.method = :no_envy })
+}
+
+test "confirmations go when a housemate, their figures or the method does" {
+  rule = "confirmations go when a housemate, their figures or the method does"
   without_cy = house_of(["ann", "bo"])
   expect broken_rule_from(awaiting_cy(), each("ann", "cy"), db => db.houses.put("elm", without_cy))
     == rule
   expect broken_rule_from(awaiting_cy(), "bo", db => db.answers.remove(("elm", "bo"))) == rule
+  expect broken_rule_from(awaiting_cy(), "ann", choose_no_envy) == rule
 }
 
-test "confirmations stay while the housemates and the terms do" {
+test "confirmations stay while the housemates, the terms and the method do" {
   expect broken_rule_from(awaiting_cy(), "bo", db => db.confirmations.remove(("elm", "bo"))) is none
   expect broken_rule_from(awaiting_cy(), "ann", db => db.confirmations.remove(("elm", "bo")))
-    == "confirmations stay while the housemates and the terms do"
+    == "confirmations stay while the housemates, the terms and the method do"
 }
 
 test "figures are revealed only to the people whom their owner confirmed" {
@@ -225,6 +239,13 @@ test "figures are revealed only to the people whom their owner confirmed" {
   if each(false, true) { force_confirmation(edit db, "bo", ["ann", "bo", "di"]) }
   expect broken_rule_from(db, "cy", it => finish(edit it, _ => {}))
     == "figures are revealed only to the people whom their owner confirmed"
+}
+
+test "a rent is set only by the method that its payer confirmed" {
+  var db = awaiting_cy()
+  confirm_no_envy_for_bo(edit db)
+  expect broken_rule_from(db, "cy", it => finish(edit it, _ => {}))
+    == "a rent is set only by the method that its payer confirmed"
 }
 
 test "the reveal comes with the last confirmation" {

@@ -12,12 +12,12 @@ pub view ConfirmationPrompt(house: HouseView) {
   live people = people_shown(house)
 
   fn confirm() {
-    shown_ids = @people.at_press()
+    (shown_ids, shown_method) = (@people.at_press(), house.details.method)
     if is_last(house) and not await warn_of_reveal(house, "confirmation", "Confirm and reveal") {
       return
     }
 
-    await Server.figures.confirm(house.id, shown_ids) catch refusal {
+    await Server.figures.confirm(house.id, shown_ids, shown_method) catch refusal {
       if refusal.kind is :invalid { @people.note_refusal(shown_ids) }
       fail refusal
     }

@@ -31,9 +31,9 @@ view FiguresPrompt(house: HouseView, on.close) {
   live people = people_shown(house)
 
   fn seal(amounts: List<Cents>) {
-    shown_ids = @people.at_press()
+    (shown_ids, shown_method) = (@people.at_press(), house.details.method)
     if is_last(house) and not await warn_of_reveal(house, "answer", "Seal and reveal") { return }
-    await Server.figures.seal(house.id, @decision.seen, shown_ids, amounts)
+    await Server.figures.seal(house.id, @decision.seen, shown_ids, shown_method, amounts)
     await on.close()
   }
 
