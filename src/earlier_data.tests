@@ -1,18 +1,36 @@
-// Houses that were saved before there were confirmations or addresses. The last build without them
-// wrote earlier_data/, in a scene. Ann, Bo and Cy have two houses there: `Household.revealed()`,
-// and a newer one in which Cy was removed and came back, and then Ann and Bo sealed.
+// Houses that earlier builds saved, each in a scene. In both, Ann, Bo and Cy have a decided house
+// and a newer one that's open.
 import test_tabs { css }
 import server/scenarios { TestClient, anonymous, as_user, wait }
 import ./account
-import ./household { Household, elm_street }
+import ./household { Household, by_equal_gain, elm_street, envious_figures }
 import ./houses
 import ./main { play_from }
 
 with scenarios
 
-const first_log: [u8] = embed "earlier_data/state.0"
-const second_log: [u8] = embed "earlier_data/state.1"
-const end_mark: [u8] = embed "earlier_data/state.end"
+const oldest_0: [u8] = embed "earlier_data/before_confirmations/state.0"
+const oldest_1: [u8] = embed "earlier_data/before_confirmations/state.1"
+const oldest_end: [u8] = embed "earlier_data/before_confirmations/state.end"
+
+// There were no addresses then either. The decided house is `Household.revealed()`. In the other,
+// Cy was removed and came back, and then Ann and Bo sealed.
+const before_confirmations: [(Str, [u8])] = [
+  ("data/state.0", oldest_0),
+  ("data/state.1", oldest_1),
+  ("data/state.end", oldest_end),
+]
+
+const later_0: [u8] = embed "earlier_data/before_methods/state.0"
+const later_1: [u8] = embed "earlier_data/before_methods/state.1"
+const later_end: [u8] = embed "earlier_data/before_methods/state.end"
+
+// Both houses have `envious_figures`. In the open one, Ann and Bo are ready.
+const before_methods: [(Str, [u8])] = [
+  ("data/state.0", later_0),
+  ("data/state.1", later_1),
+  ("data/state.end", later_end),
+]
 
 fn signed_in(name: Str) -> TestClient {
   as_user(name)
@@ -20,12 +38,7 @@ fn signed_in(name: Str) -> TestClient {
 }
 
 // The scene is given the open house, and the decided one.
-fn play_on_earlier_data(scene: fn(Household, Household)) {
-  files: [(Str, [u8])] = [
-    ("data/state.0", first_log),
-    ("data/state.1", second_log),
-    ("data/state.end", end_mark),
-  ]
+fn play_on_earlier_data(files: [(Str, [u8])], scene: fn(Household, Household)) {
   play_from(files, () => {
     wait(25h)  // Every scene sends the same idempotency keys, so the saved ones have to expire.
     (ann, bo, cy) = (signed_in("Ann"), signed_in("Bo"), signed_in("Cy"))
@@ -36,7 +49,7 @@ fn play_on_earlier_data(scene: fn(Household, Household)) {
 }
 
 test "figures that were sealed earlier are kept, unconfirmed" with test_tabs {
-  play_on_earlier_data((home, _) => {
+  play_on_earlier_data(before_confirmations, (home, _) => {
     home.cy.send(home.sealing([1000, 1100, 900]))
     expect home.seen_by(home.cy).outcome is none and home.who_is_ready() == ["Cy"]
     ann = home.open(home.ann)
@@ -48,10 +61,19 @@ test "figures that were sealed earlier are kept, unconfirmed" with test_tabs {
 }
 
 test "a decided house stays as it was, and gains no address when someone enters another" {
-  play_on_earlier_data((_, decided) => {
+  play_on_earlier_data(before_confirmations, (_, decided) => {
     _ = decided.bo.send(Server.houses.create(elm_street()))
     expect decided.rooms_and_rents(decided.ann) == [(1, 105_000), (2, 70_000), (0, 125_000)]
     expect decided.seen_by(decided.ann).housemates.all(person => person.address is none)
     expect decided.ann.send(decided.confirming()) fails e and e.kind is :forbidden
+  })
+}
+
+test "houses from before there were methods use Equal gain, and keep their confirmations" {
+  play_on_earlier_data(before_methods, (home, decided) => {
+    expect decided.method() == :equal_gain and decided.rooms_and_rents(decided.bo) == by_equal_gain
+    expect home.method() == :equal_gain and home.who_is_ready() == ["Ann", "Bo"]
+    home.cy.send(home.sealing(envious_figures[2]))
+    expect home.rooms_and_rents(home.bo) == by_equal_gain
   })
 }

@@ -1,0 +1,2 @@
+
+3120709467 17840 28 2 4914
