@@ -82,7 +82,7 @@ test "a long address wraps on a phone" with test_tabs {
       expect boxes[2].height > 2 * boxes[0].height and boxes[2].x + boxes[2].width <= 360
     }
 
-    bo.click("Confirm these housemates")
+    bo.click("Confirm housemates and method")
     warning = bo.bounding_boxes(css("dialog p"))[0]
     expect warning.x + warning.width <= 360 and warning.height > 120
   })

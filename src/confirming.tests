@@ -60,7 +60,7 @@ test "the house and the list say who has yet to confirm, once there's no free pl
     (list, bo) = (home.bo.open_tab("/"), home.open(home.bo))
     expect list.texts(css(".progress > *")) == ["Sealed", "Waiting for Ann and 1 more to join"]
     expect bo.has_text(css(".sealed"), "Once the house is full, you'll be asked to confirm")
-    expect not bo.is_visible("Confirm these housemates")
+    expect not bo.is_visible("Confirm housemates and method")
 
     false_cy = joined_as("Cy", mailbox: "ann2")
     _ = false_cy.send(Server.housemates.join(home.code))
@@ -74,8 +74,9 @@ test "the house and the list say who has yet to confirm, once there's no free pl
     expect ann.texts(css(".progress > *")) == ["Sealed", "Waiting for Bo"]
 
     wait(5s)
-    expect list.texts(css(".progress > *")) == ["Your turn", "Confirm who is in the house"]
-    expect bo.is_visible("Confirm these housemates")
+    expect list.texts(css(".progress > *"))
+      == ["Your turn", "Confirm the housemates and the method"]
+    expect bo.is_visible("Confirm housemates and method")
     expect bo.texts(css(".to-confirm li > div"))[2] == "Cy ann2@example.com"
   })
 }
@@ -97,22 +98,22 @@ test "those who sealed early confirm, and only the last is warned of the reveal"
     cy.type("Your figure for Attic", "1000")
     cy.type("Your figure for Garden", "1100")
     cy.click("Seal my figures")
-    expect home.who_is_ready() == ["Cy"] and not cy.is_visible("Confirm these housemates")
+    expect home.who_is_ready() == ["Cy"] and not cy.is_visible("Confirm housemates and method")
 
     bo = home.open(home.bo)
     expect bo.texts(css(".to-confirm .name")) == ["Ann (host)", "Bo (you)", "Cy"]
     expect not bo.screen().contains("1,200")
-    bo.click("Confirm these housemates")
+    bo.click("Confirm housemates and method")
     once = home.seen_by(home.bo)
     home.bo.send(home.confirming())
     expect home.seen_by(home.bo) == once and once.outcome is none
 
     ann = home.open(home.ann)
-    ann.click("Confirm these housemates")
+    ann.click("Confirm housemates and method")
     expect ann.is_visible("Yours is the last confirmation")
     ann.click("Not yet")
     expect home.who_is_ready() == ["Bo", "Cy"]
-    ann.click("Confirm these housemates")
+    ann.click("Confirm housemates and method")
     ann.click("Confirm and reveal")
     expect ann.texts(css(".floor")) == ["Attic Ann $1,300", "Garden Bo $1,000", "Box Cy $700"]
     expect home.ann.send(home.confirming()) fails e and e.message.contains("have been revealed")
@@ -169,9 +170,9 @@ test "when someone leaves or is removed, the others keep their figures and confi
     expect home.seen_by(di).outcome is none
 
     wait(5s)
-    ann.click("Confirm these housemates")
+    ann.click("Confirm housemates and method")
     wait(5s)
-    bo.click("Confirm these housemates")
+    bo.click("Confirm housemates and method")
     bo.click("Confirm and reveal")
     expect home.rooms_and_rents(di) == [(2, 43_334), (1, 103_333), (0, 153_333)]
   })
@@ -186,7 +187,7 @@ test "a confirmation doesn't count for a namesake who has just taken a place" wi
     home.cy.send(home.sealing(cy_says))
     home.ann.send(home.confirming())
     (bo, timing) = (home.open(home.bo), each(Timing.before_press, :behind_warning, :on_its_way))
-    if timing != :before_press { bo.click("Confirm these housemates") }
+    if timing != :before_press { bo.click("Confirm housemates and method") }
     if timing == :on_its_way {
       bo.set_network(:late_request(5s))
       bo.click("Confirm and reveal")
@@ -202,7 +203,7 @@ test "a confirmation doesn't count for a namesake who has just taken a place" wi
     match timing {
       // The warning goes if the page shows a free place.
       :behind_warning if not is_free_place_shown => bo.click("Confirm and reveal")
-      :behind_warning | :before_press => bo.click("Confirm these housemates")
+      :behind_warning | :before_press => bo.click("Confirm housemates and method")
       :on_its_way => {}
     }
 
@@ -215,7 +216,7 @@ test "a confirmation doesn't count for a namesake who has just taken a place" wi
     // Once he has been told, he can agree to the newcomer.
     bo.set_network(:ok)
     wait(10s)
-    bo.click("Confirm these housemates")
+    bo.click("Confirm housemates and method")
     bo.click("Confirm and reveal")
     expect home.rooms_and_rents(home.bo) == their_result
   })

@@ -54,7 +54,7 @@ test "figures that were sealed earlier are kept, unconfirmed" with test_tabs {
     expect home.seen_by(home.cy).outcome is none and home.who_is_ready() == ["Cy"]
     ann = home.open(home.ann)
     expect ann.texts(css(".to-confirm li > div"))[1] == "Bo joined before addresses were shown"
-    ann.click("Confirm these housemates")
+    ann.click("Confirm housemates and method")
     home.bo.send(home.confirming())
     expect home.rooms_and_rents(home.cy) == [(0, 130_000), (1, 100_000), (2, 70_000)]
   })

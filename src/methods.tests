@@ -1,7 +1,9 @@
 // A rent is only ever set by the method that its payer confirmed.
 import calls { Edit }
+import test_tabs { css, open_tab }
 import server/scenarios
-import ./household { Household, by_equal_gain, by_no_envy, elm_street, envious_figures }
+import ./account { joined }
+import ./household { Household, by_equal_gain, by_no_envy, code_of, elm_street, envious_figures }
 import ./houses
 import ./main { play }
 
@@ -63,5 +65,63 @@ test "for the other method, a confirmation is refused and figures are sealed unc
     home.change_to(:no_envy)
     home.bo.send(late_confirmation)
     expect home.who_is_ready() == ["Bo"]
+  })
+}
+
+// ## Through the page
+
+const equal_gain_line = "The method is Equal gain. Everyone gets the same off their own figure, to within a cent, though you may prefer another room at its rent."
+const no_envy_line = "The method is No envy. By your own figures, no other room at its rent beats yours by more than a cent."
+
+test "the host chooses a method, which the invitation, the house and the figures' form describe"
+    with test_tabs {
+  play(() => {
+    ann = joined("Ann")
+    tab = ann.open_tab("/new")
+    tab.type("Name of the house", "Oak Lane")
+    tab.type("Total rent", "900")
+    tab.type("Name of room 1", "Loft")
+    tab.type("Name of room 2", "Den")
+    expect tab.is_checked(css("[value=equal_gain]"))
+    expect tab.texts(css("fieldset label"))[1]
+      .starts_with("No envy By your own figures, no other room")
+    line = each(equal_gain_line, no_envy_line)
+    if line == no_envy_line { tab.click(css("[value=no_envy]")) }
+    tab.click("Create house")
+    expect tab.texts(css("header .method, form .method")) == [line, line]
+    code = code_of(ann, ann.send(Server.houses.mine())[0].id)
+    expect open_tab("/join/{code}").is_visible(line)
+  })
+}
+
+test "the host is warned of what a change of method withdraws" with test_tabs {
+  play(() => {
+    home = Household.awaiting_cy()
+    tab = home.open(home.ann)
+    tab.click("Edit house")
+    expect tab.count(css(".alert")) == 0
+    tab.click(css("[value=no_envy]"))
+    tab.type("Total rent", "3100")
+    expect tab.has_text(css(".alert"), "clears everyone's figures")
+    tab.type("Total rent", "3000")
+    expect tab.has_text(css(".alert"), "withdraws every confirmation, including yours")
+    tab.click("Save")
+    expect tab.texts(css(".confirming .method")) == [no_envy_line]
+  })
+}
+
+test "the last warning names the method, and a new round starts with it" with test_tabs {
+  play(() => {
+    home = Household.under(:no_envy, envious_figures[..2])
+    cy = home.open(home.cy)
+    cy.click("Seal my figures")
+    expect cy.has_text(css("dialog"), "sets the rents by No envy, for good.")
+    cy.click("Seal and reveal")
+
+    bo = home.open(home.bo)
+    bo.click("Start a new round")
+    expect bo.is_checked(css("[value=no_envy]"))
+    bo.click("Create house")
+    expect bo.texts(css("form .method")) == [no_envy_line]
   })
 }

@@ -37,7 +37,7 @@ test "figures that are on their way when someone is removed are sealed, but unco
     stand_in_for_cy(home)
     wait(20s)
     expect home.who_has_answered() == ["Bo", "Mal"] and home.who_is_ready() == ["Mal"]
-    bo.click("Confirm these housemates")
+    bo.click("Confirm housemates and method")
     wait(20s)
     expect home.who_is_ready() == ["Bo", "Mal"]
   })

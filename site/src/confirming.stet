@@ -1,10 +1,11 @@
-// Asking someone to confirm who is in the house.
+// Asking someone to confirm who is in the house, and its method.
 import calls
 import locale
 import widgets/dialog
 import ../../src/figures
 import ../../src/houses { HouseView }
 import ./housemates_card { PeopleToConfirm, address_of }
+import ./methods { MethodLine }
 import ./progress { is_full, is_last }
 
 // For someone whose sealed figures are unconfirmed. It shows nothing while a place is free.
@@ -25,11 +26,12 @@ pub view ConfirmationPrompt(house: HouseView) {
 
   if is_full(house) {
     <div class="stack confirming">
-      <h2>"Confirm who is in the house"</h2>
+      <h2>"Confirm the housemates and the method"</h2>
       <PeopleToConfirm house={house}>
-        "Your figures stay sealed unless you agree that these people may see them at the reveal."
+        "Your figures stay sealed unless you agree that these people may see them at the reveal, and that this method may set your rent."
       </PeopleToConfirm>
-      <button class="primary" on.click={await confirm()}>"Confirm these housemates"</button>
+      <MethodLine method={house.details.method}/>
+      <button class="primary" on.click={await confirm()}>"Confirm housemates and method"</button>
     </div>
   }
 }
@@ -69,7 +71,7 @@ pub fn warn_of_reveal(house: HouseView, what: Text, accept: Text) -> Bool {
     .map(person => "{person.name} ({address_of(person)})")
   await dialog.confirm(
     "Yours is the last {what}",
-    detail: "It reveals everyone's figures and sets the rents, for good. Yours are shown to {locale.list(others)}.",
+    detail: "It reveals everyone's figures and sets the rents by {house.details.method.label}, for good. Yours are shown to {locale.list(others)}.",
     accept: accept,
     decline: "Not yet",
   )

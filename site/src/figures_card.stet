@@ -10,6 +10,7 @@ import ./confirming { ConfirmationPrompt, people_shown, warn_of_reveal }
 import ./figures_form { FiguresForm }
 import ./house_drawing { HouseDrawing }
 import ./housemates_card { PeopleToConfirm }
+import ./methods { MethodLine }
 import ./progress { is_full, is_last, is_ready, waiting_for }
 
 pub view FiguresCard(house: HouseView) {
@@ -58,12 +59,13 @@ view FiguresPrompt(house: HouseView, on.close) {
   >
     if is_full(house) {
       <PeopleToConfirm house={house}>
-        "Sealing also confirms who is in the house, and so who may see your figures at the reveal."
+        "Sealing also confirms the method and who is in the house, and so who may see your figures at the reveal."
       </PeopleToConfirm>
     }
+    <MethodLine method={house.details.method}/>
   </FiguresForm>
   <small class="muted">
-    "Only you can see or change your figures until everyone has answered, and confirmed who is in the house. Then they're all revealed, and are final."
+    "Only you can see or change your figures until everyone has answered, and confirmed the housemates and the method. Then they're all revealed, and are final."
   </small>
 }
 

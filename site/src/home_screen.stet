@@ -51,7 +51,7 @@ view Progress(house: HouseView) {
     </span>
   } else if is_full(house) and not is_ready(house) {
     <span class="badge warning">"Your turn"</span>
-    <span>"Confirm who is in the house"</span>
+    <span>"Confirm the housemates and the method"</span>
   } else {
     <span class="badge">"Sealed"</span>
     <span>{waiting_for(house)}</span>

@@ -91,6 +91,10 @@ view EditHouseScreen(id: Text) at "/houses/{id}/edit" in Layout {
         <p class="alert warning">
           "Changing the rent or the rooms clears everyone's figures, so they'll have to answer again."
         </p>
+      } else if @draft.method.value() != @details.method {
+        <p class="alert warning">
+          "Changing the method keeps everyone's figures, but withdraws every confirmation, including yours."
+        </p>
       }
       <footer>
         <button type="button" on.click={router.return_to("/houses/{id}")}>"Cancel"</button>

@@ -1,8 +1,9 @@
-// The fields in which a host enters the rent and the bedrooms.
+// The fields in which a host enters the rent, the bedrooms and the method.
 import editing { Draft }
 import icons { Icon }
-import ../../share/terms { Currency, Details, Room, max_rooms, min_rooms }
+import ../../share/terms { Currency, Details, Method, Room, max_rooms, min_rooms }
 import ./layout { Field }
+import ./methods { promise_of }
 
 pub view HouseFields(edit details: Draft<Details>) {
   live room_count = @details.terms.rooms.size
@@ -39,6 +40,19 @@ pub view HouseFields(edit details: Draft<Details>) {
       "Add a bedroom"
     </button>
   </div>
+  <hgroup>
+    <h2>"Method"</h2>
+    <p>"This sets the rents. The rooms are given out the same way under both."</p>
+  </hgroup>
+  <fieldset aria-label="Method">
+    for method in Method.all {
+      <label>
+        <input type="radio" value={method.name} checked={edit @details.method}/>
+        {method.label}
+        <small>{promise_of(method)}</small>
+      </label>
+    }
+  </fieldset>
 }
 
 view RoomFields(edit room: Draft<Room>, position: Int, may_remove: Bool, on.remove) {

@@ -7,6 +7,7 @@ import ./amounts { rent_and_rooms }
 import ./figures_card { FiguresCard }
 import ./housemates_card { HousematesCard, InvitationCard }
 import ./layout { Layout }
+import ./methods { MethodLine }
 import ./outcome_screen { RevealedHouse }
 import ./progress { is_full }
 import ./welcome { HowItWorks }
@@ -22,6 +23,7 @@ view HouseScreen(id: Text) at "/houses/{id}" in Layout {
     <hgroup>
       <h1>{@house.details.name}</h1>
       <p>{rent_and_rooms(@house.details.terms)}</p>
+      <MethodLine method={@house.details.method}/>
     </hgroup>
     if @house.outcome is not none {
       <a class="button screen-only" href="/houses/{id}/again">"Start a new round"</a>

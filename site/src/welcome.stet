@@ -40,13 +40,13 @@ pub view HowItWorks() {
     <li class="room-1">
       <h2>"Answer in private"</h2>
       <p>
-        "Each of you divides the total among the rooms. Not even the host can look until all have answered, and confirmed who is in the house."
+        "Each of you divides the total among the rooms. Not even the host can look until all have answered, and confirmed the housemates and the method."
       </p>
     </li>
     <li class="room-2">
       <h2>"Share the gain"</h2>
       <p>
-        "The rooms go where they're worth most in all. You pay your own figure, less the same amount as everyone else."
+        "The rooms go where they're worth most in all. You pay your own figure, less the same amount as everyone else. Under the No envy method, anyone who would rather have another room also gets a sweetener off."
       </p>
     </li>
   </ol>
