@@ -52,7 +52,7 @@ Nobody is in charge of the site as a whole, so there's no admin who could look i
 - If several assignments tie, the one whose lowest figure is highest wins, counting each person's figure for the room that they'd get. It goes by figures and not by rents, so that an odd cent never decides a room. If that ties too, the first to join gets the earliest-listed room that any of those assignments gives them, then the second, and so on.
 - If the surplus doesn't divide evenly, those who joined last each get one cent more off.
 - Changing the rent, the currency or anything about the rooms clears everyone's figures. Renaming the house or changing its method doesn't. The host is warned of what an edit clears or withdraws.
-- Once a house's method has been changed, anyone who is asked to confirm sealed figures there is told when that last happened, even if they're being asked for another reason.
+- Once a house's method has been changed, anyone who isn't ready is told when that last happened, wherever they seal or confirm. That includes someone who joined later, or has to confirm again for another reason.
 - The host can't leave fewer rooms than there are housemates.
 - Someone who leaves or is removed loses their figures. The others keep theirs.
 - Removing a housemate replaces the invitation link, so that they can't come back with the old one.

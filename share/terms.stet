@@ -23,9 +23,12 @@ pub table Currency | code: Str | label: Str {
 
 // How the rents are set. It makes no difference to who gets which room.
 pub table Method | label: Str {
-  equal_gain | "Equal gain"
-  no_envy | "No envy"
+  equal_gain     | "Equal gain"
+  no_envy        | "No envy"
 }
+
+// By this, a page knows that a confirmation was refused because the house has the other method.
+pub const other_method_code = "other_method"
 
 pub type HouseName = Text
   where not it.is_blank() and it.char_count() <= 60, "Name the house, in up to 60 characters."

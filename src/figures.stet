@@ -3,7 +3,7 @@
 import calls { Seen }
 import server/backend { Tx }
 import server/private_rows { Private }
-import ../share/terms { Cents, Method, Terms }
+import ../share/terms { Cents, Method, Terms, other_method_code }
 import ./access
 import ./assignment { is_square }
 import ./split { fair_split }
@@ -81,7 +81,10 @@ export mutation confirm(
   claim identical(db.answers, (old db).answers) and identical(db.houses, (old db).houses)
 
   house = access.house(db, tx.user_id, id, :answer)
-  if house.details.method != shown_method { fail calls.invalid(method_changed) }
+  if house.details.method != shown_method {
+    fail calls.invalid(method_changed).with_code(other_method_code)
+  }
+
   if not house.has_just(shown_ids) { fail calls.invalid(people_changed) }
   if not house.is_full() {
     fail calls.invalid("You can't confirm while a place is free.")

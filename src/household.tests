@@ -48,7 +48,9 @@ pub fn ids_in(person: TestClient, id: Str) -> List<Text> {
 // Seals these figures as such a page would.
 pub fn seal_in(person: TestClient, id: Str, cents: List<Cents>) {
   shown = person.send(Server.houses.one(id)).details
-  person.send(Server.figures.seal(id, Seen.of(shown.terms), ids_in(person, id), shown.method, cents))
+  person.send(
+    Server.figures.seal(id, Seen.of(shown.terms), ids_in(person, id), shown.method, cents)
+  )
 }
 
 pub fn Household.seen_by(self, person: TestClient) -> HouseView {
@@ -121,7 +123,12 @@ pub fn Household.rooms_and_rents(self, person: TestClient) -> List<(Int, Int)> {
 // ## Figures for which the methods differ
 
 // Ann gets the Attic, Bo the Garden and Cy the Box. Under Equal gain, Bo would rather have Ann's.
-pub const envious_figures: List<List<Int>> = [[1200, 900, 900], [1300, 1200, 500], [800, 1150, 1050]]
+pub const envious_figures: List<List<Int>> = [
+  [1200, 900, 900],
+  [1300, 1200, 500],
+  [800, 1150, 1050],
+]
+
 pub const by_equal_gain: List<(Int, Int)> = [(0, 105_000), (1, 105_000), (2, 90_000)]
 pub const by_no_envy: List<(Int, Int)> = [(0, 110_000), (1, 100_000), (2, 90_000)]
 

@@ -26,6 +26,7 @@ pub data HouseView {
   key id: Text,
   details: Details,
   terms_changed_at: Moment?,
+  method_changed_at: Moment?,
   housemates: List<Housemate>,
   may_manage: Bool,
   may_leave: Bool,
@@ -86,6 +87,7 @@ export query one(user: User, db: State, id: Text) -> HouseView {
     id,
     details: house.details,
     terms_changed_at: house.terms_changed_at,
+    method_changed_at: house.method_changed_at,
     housemates,
     may_manage,
     may_leave: access.may(db, user.id, id, :leave),
@@ -206,7 +208,10 @@ export mutation update(edit db: State, edit tx: Tx, id: Text, change: Edit<Detai
     house.terms_changed_at = tx.now
   }
 
-  if details.method != house.details.method { _ = db.confirmations.remove_range(:under(id)) }
+  if details.method != house.details.method {
+    _ = db.confirmations.remove_range(:under(id))
+    house.method_changed_at = tx.now
+  }
 
   db.houses.put(id, House { ..house, details })
   details

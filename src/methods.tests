@@ -1,9 +1,12 @@
 // A rent is only ever set by the method that its payer confirmed.
 import calls { Edit }
+import tasks
 import test_tabs { css, open_tab }
-import server/scenarios
+import server/scenarios { becomes_true, wait }
+import ../share/terms { Method }
 import ./account { joined }
 import ./household { Household, by_equal_gain, by_no_envy, code_of, elm_street, envious_figures }
+import ./housemates
 import ./houses
 import ./main { play }
 
@@ -68,6 +71,25 @@ test "for the other method, a confirmation is refused and figures are sealed unc
   })
 }
 
+test "a change of method either stops the last confirmation, or is too late" {
+  play(() => {
+    home = Household.under(:no_envy, envious_figures[..2])
+    racers = [
+      home.ann.new_call(home.changing_to(:equal_gain)),
+      home.cy.new_call(home.sealing(envious_figures[2])),
+    ]
+    simulate(only: [], () => {
+      replies = tasks.map_index(2, i => racers[i].send())
+      if replies[0].status() == 200 {
+        expect home.seen_by(home.ann).outcome is none and home.who_is_ready().is_empty()
+        expect home.who_has_answered() == ["Ann", "Bo", "Cy"]
+      } else {
+        expect replies[0].status() == 403 and home.rooms_and_rents(home.cy) == by_no_envy
+      }
+    })
+  })
+}
+
 // ## Through the page
 
 const equal_gain_line = "The method is Equal gain. Everyone gets the same off their own figure, to within a cent, though you may prefer another room at its rent."
@@ -123,5 +145,139 @@ test "the last warning names the method, and a new round starts with it" with te
     expect bo.is_checked(css("[value=no_envy]"))
     bo.click("Create house")
     expect bo.texts(css("form .method")) == [no_envy_line]
+  })
+}
+
+const confirm_button = "Confirm housemates and method"
+
+test "someone who was ready is told that the method changed, and confirms with one press"
+    with test_tabs {
+  play(() => {
+    home = Household.awaiting_cy()
+    tabs = [home.open(home.ann), home.open(home.bo)]
+    home.change_to(:no_envy)
+    wait(5s)
+    for tab in tabs {
+      expect tab.has_text(
+        css(".confirming .alert"),
+        "The method was changed to No envy on Mar 1, 2027",
+      )
+      tab.click(confirm_button)
+      expect tab.count(css(".alert")) == 0
+    }
+
+    expect home.who_is_ready() == ["Ann", "Bo"]
+  })
+}
+
+test "a change of method stops the next press of Seal once, and what's typed stays" with test_tabs {
+  play(() => {
+    home = Household.without_cy()
+    bo = home.open(home.bo)
+    bo.type("Your figure for Box", "600")
+    for method in [Method.no_envy, :equal_gain][..each(1, 2)] {
+      home.change_to(method)
+      wait(5s)
+    }
+
+    bo.click("Seal my figures")
+    expect bo.is_visible("The method has changed. Look again before you go on.")
+    expect home.who_has_answered().is_empty()
+    bo.click("Seal my figures")
+    expect home.seen_by(home.bo).own_figures == some([120_000, 120_000, 60_000])
+  })
+}
+
+// Under No envy, Bo sealed before Cy joined.
+fn awaiting_bos_confirmation() -> Household {
+  home = Household.without_cy()
+  home.change_to(:no_envy)
+  home.bo.send(home.sealing(envious_figures[1]))
+  _ = home.cy.send(Server.housemates.join(home.code))
+  home
+}
+
+fn others_seal(home: Household) {
+  home.ann.send(home.sealing(envious_figures[0]))
+  home.cy.send(home.sealing(envious_figures[2]))
+}
+
+// When a change of method comes, as Bo confirms.
+type Timing = before_press | behind_warning | on_its_way
+
+test "a confirmation doesn't count for a method that has just been chosen" with test_tabs {
+  play(() => {
+    home = awaiting_bos_confirmation()
+    timing = each(Timing.before_press, :behind_warning, :on_its_way)
+    if timing == :behind_warning { others_seal(home) }
+    bo = home.open(home.bo)
+    if timing == :on_its_way { bo.set_network(:late_request(5s)) }
+    if timing != :before_press { bo.click(confirm_button) }
+
+    home.change_to(:equal_gain)
+    others_seal(home)
+    wait(2s)
+    match timing {
+      :before_press => bo.click(confirm_button)
+      :behind_warning => bo.click("Confirm and reveal")
+      :on_its_way => {}
+    }
+
+    expect becomes_true(10s, () => bo.has_text(css("body"), "The method has changed."))
+    expect home.seen_by(home.ann).outcome is none and home.who_is_ready() == ["Ann", "Cy"]
+
+    // Once he has been told, he can agree to it.
+    bo.set_network(:ok)
+    wait(10s)
+    bo.click(confirm_button)
+    expect bo.has_text(css("dialog"), "sets the rents by Equal gain")
+    bo.click("Confirm and reveal")
+    expect home.rooms_and_rents(home.bo) == by_equal_gain
+  })
+}
+
+test "figures that cross with a change of method are sealed, and their sender is asked to confirm"
+    with test_tabs {
+  play(() => {
+    home = Household.under(:no_envy, [])
+    bo = home.open(home.bo)
+    bo.set_network(:late_request(5s))
+    bo.click("Seal my figures")
+    home.change_to(:equal_gain)
+    others_seal(home)
+    wait(15s)
+    expect bo.is_visible(confirm_button)
+    expect bo.has_text(css(".confirming .alert"), "The method was changed to Equal gain")
+    expect home.seen_by(home.bo).outcome is none and home.who_is_ready() == ["Ann", "Cy"]
+  })
+}
+
+test "a change of method stops no press if nothing was being asked" with test_tabs {
+  play(() => {
+    home = Household.without_cy()
+    home.bo.send(home.sealing(envious_figures[1]))
+    bo = home.open(home.bo)
+    home.change_to(:no_envy)
+    wait(5s)
+    _ = home.cy.send(Server.housemates.join(home.code))
+    wait(5s)
+    expect bo.has_text(css(".confirming .alert"), "The method was changed to No envy")
+    bo.click(confirm_button)
+    expect home.who_is_ready() == ["Bo"]
+  })
+}
+
+test "if the people and the method both change, one stopped press says so" with test_tabs {
+  play(() => {
+    (home, di) = (awaiting_bos_confirmation(), joined("Di"))
+    bo = home.open(home.bo)
+    home.change_to(:equal_gain)
+    home.cy.send(Server.housemates.leave(home.id))
+    _ = di.send(Server.housemates.join(home.code))
+    wait(5s)
+    bo.click(confirm_button)
+    expect bo.has_text(css("body"), "The people in the house have changed. The method has changed.")
+    bo.click(confirm_button)
+    expect home.who_is_ready() == ["Bo"]
   })
 }

@@ -20,6 +20,7 @@ fn only_came_or_went(was: House, now: House, user_id: Str) -> Bool {
   was.details == now.details
     and was.invitation_code == now.invitation_code
     and was.terms_changed_at == now.terms_changed_at
+    and was.method_changed_at == now.method_changed_at
     and was.housemates.all(id => id == user_id or now.housemates.has(id))
 }
 
@@ -169,7 +170,9 @@ pub fn confirmations_are_not_lost(before: State, after: State, user_id: Str) -> 
     if new_confirmation is not none or owner_id == user_id { return true }
     (some(was), some(now)) =
       (before.houses.get(house_id), after.houses.get(house_id)) else return true
-    now.details.terms != was.details.terms or now.details.method != was.details.method or not nobody_went(was, now)
+    now.details.terms != was.details.terms
+      or now.details.method != was.details.method
+      or not nobody_went(was, now)
   })
 }
 
@@ -247,6 +250,7 @@ pub fn outcome_follows_from_the_figures(before: State, after: State) -> Bool {
     outcome = new_outcome else return true
     house = after.houses.get(id) else return false
     access.all_figures(after, id) == outcome.figures
-      and outcome.split == fair_split(outcome.figures, house.details.terms.total.units, house.details.method)
+      and outcome.split
+        == fair_split(outcome.figures, house.details.terms.total.units, house.details.method)
   })
 }

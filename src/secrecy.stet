@@ -308,8 +308,9 @@ pub fn confirm_tells_nothing(
   proved require worlds.start_alike()
   claim result
 
-  is_alike =
-    worlds.change_alike((edit db, edit tx) => figures.confirm(edit db, edit tx, id, shown_ids, shown_method))
+  is_alike = worlds.change_alike(
+    (edit db, edit tx) => figures.confirm(edit db, edit tx, id, shown_ids, shown_method)
+  )
 
   // If this reveals some other house, it does so in both worlds, with the same result.
   prove if id != worlds.secret.house_id {

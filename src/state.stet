@@ -21,6 +21,7 @@ pub data House {
   housemates: List<Text>,
   invitation_code: Text,
   terms_changed_at: Moment? = none,
+  method_changed_at: Moment? = none,
 } where 1 <= housemates.size <= details.terms.rooms.size
 
 pub House is store.Row { removed = ["last_removal_at"] }

@@ -1,25 +1,26 @@
 // Asking someone to confirm who is in the house, and its method.
-import calls
+import calls { CallError }
 import locale
 import widgets/dialog
+import ../../share/terms { Method, other_method_code }
 import ../../src/figures
 import ../../src/houses { HouseView }
 import ./housemates_card { PeopleToConfirm, address_of }
 import ./methods { MethodLine }
-import ./progress { is_full, is_last }
+import ./progress { is_full, is_last, is_ready }
 
 // For someone whose sealed figures are unconfirmed. It shows nothing while a place is free.
 pub view ConfirmationPrompt(house: HouseView) {
-  live people = people_shown(house)
+  live agreement = agreement_shown(house, is_asking: is_full(house))
 
   fn confirm() {
-    (shown_ids, shown_method) = (@people.at_press(), house.details.method)
+    shown = @agreement.at_press()
     if is_last(house) and not await warn_of_reveal(house, "confirmation", "Confirm and reveal") {
       return
     }
 
-    await Server.figures.confirm(house.id, shown_ids, shown_method) catch refusal {
-      if refusal.kind is :invalid { @people.note_refusal(shown_ids) }
+    await Server.figures.confirm(house.id, shown.ids, shown.method) catch refusal {
+      @agreement.note_refusal(shown, refusal)
       fail refusal
     }
   }
@@ -30,38 +31,67 @@ pub view ConfirmationPrompt(house: HouseView) {
       <PeopleToConfirm house={house}>
         "Your figures stay sealed unless you agree that these people may see them at the reveal, and that this method may set your rent."
       </PeopleToConfirm>
-      <MethodLine method={house.details.method}/>
+      <MethodToConfirm house={house}/>
       <button class="primary" on.click={await confirm()}>"Confirm housemates and method"</button>
     </div>
   }
 }
 
-// A namesake can take someone's place unnoticed, so this stops the first press after anyone is
-// replaced. `calls.deciding_on` would also stop one after a newcomer has merely joined.
-pub helper people_shown(house: HouseView) {
-  live ids = house.housemates.map(person => person.id)
-  var earlier_ids = Set<Text>()
+// The method that a confirmation would be for.
+pub view MethodToConfirm(house: HouseView) {
+  if not is_ready(house) and house.method_changed_at is some(moment) {
+    <p class="alert warning">
+      "The method was changed to {house.details.method.label} on {locale.date_time(moment)}. That withdrew any earlier confirmations."
+    </p>
+  }
+  <MethodLine method={house.details.method}/>
+}
 
-  task remember {
+// What a page showed when its button was pressed.
+pub data Agreement { ids: List<Text>, method: Method }
+
+// A namesake can take someone's place unnoticed, so this stops the first press after anyone is
+// replaced, or the method changes. `calls.deciding_on` would also stop one after a newcomer has
+// merely joined.
+pub helper agreement_shown(house: HouseView, is_asking: Bool) {
+  live ids = house.housemates.map(person => person.id)
+  live method = house.details.method
+  var earlier_ids = Set<Text>()
+  var earlier_methods = Set<Method>()
+
+  task remember_people {
     restart on @ids
 
     for id in @ids { @earlier_ids.add(id) }
   }
 
-  // The server has told them of the change, which the page may have yet to show. Once is enough.
-  pub fn note_refusal(refused_ids: [Text]) {
-    @earlier_ids = if @ids == refused_ids { Set() } else { Set.of(@ids) }
+  task remember_method {
+    restart on @method, is_asking
+
+    if is_asking { @earlier_methods.add(@method) }
+  }
+
+  // The server has told them of one change, which the page may have yet to show. Once is enough.
+  pub fn note_refusal(refused: Agreement, reason: CallError) {
+    if reason.code == other_method_code {
+      @earlier_methods = if @method == refused.method { Set() } else { Set.of([@method]) }
+    } else if reason.kind is :invalid {
+      @earlier_ids = if @ids == refused.ids { Set() } else { Set.of(@ids) }
+    }
   }
 
   // Call this before any dialog, which would cover a change to the page behind it.
-  pub fn at_press() -> List<Text> {
-    is_anyone_replaced = is_full(house) and @earlier_ids.size > @ids.size
-    @earlier_ids = Set.of(@ids)
-    if is_anyone_replaced {
-      fail calls.invalid("The people in the house have changed. Look again before you go on.")
+  pub fn at_press() -> Agreement {
+    var changes = ""
+    if is_full(house) and @earlier_ids.size > @ids.size {
+      changes += "The people in the house have changed. "
     }
 
-    @ids
+    if @earlier_methods.size > 1 { changes += "The method has changed. " }
+    @earlier_ids = Set.of(@ids)
+    @earlier_methods = Set.of([@method])
+    if not changes.is_empty() { fail calls.invalid("{changes}Look again before you go on.") }
+    Agreement { ids: @ids, method: @method }
   }
 }
 

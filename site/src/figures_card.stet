@@ -6,11 +6,10 @@ import ../../share/terms { Cents }
 import ../../src/figures
 import ../../src/houses { HouseView }
 import ./amounts { money }
-import ./confirming { ConfirmationPrompt, people_shown, warn_of_reveal }
+import ./confirming { ConfirmationPrompt, MethodToConfirm, agreement_shown, warn_of_reveal }
 import ./figures_form { FiguresForm }
 import ./house_drawing { HouseDrawing }
 import ./housemates_card { PeopleToConfirm }
-import ./methods { MethodLine }
 import ./progress { is_full, is_last, is_ready, waiting_for }
 
 pub view FiguresCard(house: HouseView) {
@@ -29,12 +28,12 @@ pub view FiguresCard(house: HouseView) {
 view FiguresPrompt(house: HouseView, on.close) {
   live terms = house.details.terms
   live decision = calls.deciding_on(@terms)
-  live people = people_shown(house)
+  live agreement = agreement_shown(house, is_asking: true)
 
   fn seal(amounts: List<Cents>) {
-    (shown_ids, shown_method) = (@people.at_press(), house.details.method)
+    shown = @agreement.at_press()
     if is_last(house) and not await warn_of_reveal(house, "answer", "Seal and reveal") { return }
-    await Server.figures.seal(house.id, @decision.seen, shown_ids, shown_method, amounts)
+    await Server.figures.seal(house.id, @decision.seen, shown.ids, shown.method, amounts)
     await on.close()
   }
 
@@ -62,7 +61,7 @@ view FiguresPrompt(house: HouseView, on.close) {
         "Sealing also confirms the method and who is in the house, and so who may see your figures at the reveal."
       </PeopleToConfirm>
     }
-    <MethodLine method={house.details.method}/>
+    <MethodToConfirm house={house}/>
   </FiguresForm>
   <small class="muted">
     "Only you can see or change your figures until everyone has answered, and confirmed the housemates and the method. Then they're all revealed, and are final."
