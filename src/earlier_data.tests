@@ -69,9 +69,14 @@ test "a decided house stays as it was, and gains no address when someone enters 
   })
 }
 
-test "houses from before there were methods use Equal gain, and keep their confirmations" {
+test "houses from before there were methods use Equal gain, and keep their confirmations"
+    with test_tabs {
   play_on_earlier_data(before_methods, (home, decided) => {
     expect decided.method() == :equal_gain and decided.rooms_and_rents(decided.bo) == by_equal_gain
+    bo = decided.open(decided.bo)
+    expect bo.texts(css("#gains td strong")) == ["$250", "$150", "-$400"]
+    expect bo.is_visible("Attic beats your room by $100.") and bo.is_visible("Equal gain")
+
     expect home.method() == :equal_gain and home.who_is_ready() == ["Ann", "Bo"]
     home.cy.send(home.sealing(envious_figures[2]))
     expect home.rooms_and_rents(home.bo) == by_equal_gain

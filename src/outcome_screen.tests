@@ -1,7 +1,7 @@
 // What the page shows after the reveal. Each amount here was worked out by hand.
 import test_tabs { css }
 import server/scenarios { becomes_true }
-import ./household { Household }
+import ./household { Household, envious_figures }
 import ./main { play }
 
 with scenarios, test_tabs
@@ -88,5 +88,24 @@ test "if everyone agrees, the page says that there's nothing to take off" {
     // The dearer the room, the taller it's drawn.
     heights = tab.bounding_boxes(css(".floor")).map(box => box.height)
     expect heights[0] < heights[2] < heights[1]
+  })
+}
+
+// ## Would I rather have another room?
+
+test "under Equal gain, only someone who would gain more from another room is told of it" {
+  play(() => {
+    home = Household.under(:equal_gain, envious_figures)
+    bo = home.open(home.bo)
+    expect bo.texts(css("#gains tr")) == [
+      "Room Your figure Its rent Your gain",
+      "Attic $1,300 $1,050 $250",
+      "Garden Yours $1,200 $1,050 $150",
+      "Box $500 $900 -$400",
+    ]
+    expect bo.is_visible("Attic beats your room by $100.")
+    for person in [home.ann, home.cy] {
+      expect home.open(person).is_visible("No other room beats yours.")
+    }
   })
 }

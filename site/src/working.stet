@@ -1,10 +1,12 @@
-// The two steps from the figures to the rents, set out so that anyone can check them.
+// The two steps from the figures to the rents, set out so that anyone can check them, and how
+// the other rooms compare.
 import fields
 import icons { Icon }
 import extra/data_table
 import ../../share/terms { Terms }
 import ../../src/houses { Share }
 import ./amounts { money }
+import ./gains { better_share, gain }
 
 pub view Working(terms: Terms, shares: List<Share>) {
   // An amount that's about the whole rent, and has cents, takes the most room.
@@ -13,6 +15,9 @@ pub view Working(terms: Terms, shares: List<Share>) {
   <div class="stack working" style.--amount-length="{@amount_length}">
     <FiguresTable terms={terms} shares={shares}/>
     <RentsTable terms={terms} shares={shares}/>
+    if shares.first_where(share => share.person.is_you) is some(own) {
+      <GainsTable terms={terms} own={own} shares={shares}/>
+    }
   </div>
 }
 
@@ -140,6 +145,58 @@ view RentsTable(terms: Terms, shares: List<Share>) {
             {money(row.rent, terms.currency)}
           </strong>
           else => "{@table.cell_text(row, field)}"
+        }
+      }
+    </data_table.Table>
+  </section>
+}
+
+data GainsRow { position: Int, room: Text, figure: Int, rent: Int, gain: Int }
+GainsRow is fields.Fields
+
+view GainsTable(terms: Terms, own: Share, shares: List<Share>) {
+  live rows = shares.sorted_by(share => share.room).map(share => GainsRow {
+    position: share.room,
+    room: terms.rooms[share.room].name,
+    figure: own.figures[share.room],
+    rent: share.rent,
+    gain: gain(own, share),
+  })
+
+  live columns = [
+    data_table.column("room", "Room", sortable: false, cell_class: "wrap"),
+    data_table.column("figure", "Your figure", sortable: false),
+    data_table.column("rent", "Its rent", sortable: false),
+    data_table.column("gain", "Your gain", sortable: false),
+  ]
+  live table = data_table.table(@rows, row => "{row.position}", @columns)
+
+  <section class="card stack" id="gains">
+    <hgroup>
+      <h2>"Would I rather have another room?"</h2>
+      <p>
+        "Your gain from a room is your figure for it, less its rent. "
+        <strong>
+          if better_share(own, shares) is some(better) {
+            "{terms.rooms[better.room].name} beats your room by {money(gain(own, better) - gain(own, own), terms.currency)}."
+          } else if @rows.any(row => row.gain > gain(own, own)) {
+            "No other room beats yours by more than a cent."
+          } else {
+            "No other room beats yours."
+          }
+        </strong>
+      </p>
+    </hgroup>
+    <data_table.Table table={@table} label="Your gain from each room">
+      view cell(row, field) {
+        match field {
+          "figure" => "{money(row.figure, terms.currency)}"
+          "rent" => "{money(row.rent, terms.currency)}"
+          "gain" => <strong>{money(row.gain, terms.currency)}</strong>
+          _ if row.position == own.room => <span>
+            "{row.room} " <span class="badge primary">"Yours"</span>
+          </span>
+          else => "{row.room}"
         }
       }
     </data_table.Table>

@@ -1,0 +1,32 @@
+import ../../share/terms { Cents }
+import ../../src/houses { Housemate }
+
+const someone = Housemate {
+  id: "",
+  name: "",
+  address: none,
+  is_host: false,
+  is_you: false,
+  has_answered: true,
+  has_confirmed: true,
+}
+
+// Four rooms at 100 each. The first to have joined has the last room, and so on.
+fn shares_with(figures: List<Cents>) -> List<Share> {
+  [3, 2, 1, 0].map(room => Share { person: someone, figures, room, rent: 100 })
+}
+
+fn better_than_last(figures: List<Cents>) -> Int? {
+  shares = shares_with(figures)
+  better_share(shares[0], shares)?.room
+}
+
+test "a room is only better if it's so by more than a cent" {
+  expect better_than_last([99, 101, 100, 100]) is none
+  expect better_than_last([98, 102, 100, 100]) == 1
+}
+
+test "the best of the better rooms is named, and in a tie the earliest listed" {
+  expect better_than_last([105, 120, 110, 65]) == 1
+  expect better_than_last([105, 115, 115, 65]) == 1
+}
