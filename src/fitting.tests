@@ -27,6 +27,7 @@ const widest = Sample {
   currency: :chf,
 }
 
+// No envy has the most columns.
 fn open_result(sample: Sample) -> BrowserTab {
   people = List.filled_by(5, i => joined_as("{sample.person}{i}", mailbox: "person{i}"))
   agreed = Terms {
@@ -35,7 +36,12 @@ fn open_result(sample: Sample) -> BrowserTab {
     rooms: List.filled_by(5, room => Room { id: room, name: "{sample.room}{room}" }),
   }
 
-  id = people[0].send(Server.houses.create(Details { name: "Oak Lane", terms: agreed }))
+  id = people[0].send(Server.houses.create(Details {
+    name: "Oak Lane",
+    terms: agreed,
+    method: :no_envy,
+  }))
+
   for person in people {
     _ = person.send(Server.housemates.join(code_of(people[0], id)))
   }

@@ -2,7 +2,7 @@
 // amount here was worked out by hand.
 import test_tabs { css }
 import server/scenarios { TestClient }
-import ../share/terms { Cents, Details, Money, Rent, Room, Terms }
+import ../share/terms { Cents, Details, Method, Money, Rent, Room, Terms }
 import ./account { joined }
 import ./household { code_of, seal_in }
 import ./housemates
@@ -42,14 +42,14 @@ const house_of_five: List<Part> = [
 
 // Takes a house to the reveal, and returns its id and its people. They answer in the opposite
 // order to the one they joined in.
-fn settle(parts: [Part]) -> (Text, List<TestClient>) {
+fn settle(parts: [Part], method: Method = :equal_gain) -> (Text, List<TestClient>) {
   people = names[..parts.size].reversed().map(name => joined(name)).reversed()
   agreed = Terms {
     total: Rent(Money.units(parts[0].says.sum())),
     rooms: List.filled_by(parts.size, room => Room { id: room, name: room_names[room] }),
   }
 
-  id = people[0].send(Server.houses.create(Details { name: "Oak Lane", terms: agreed }))
+  id = people[0].send(Server.houses.create(Details { name: "Oak Lane", terms: agreed, method }))
   for person in people[1..] {
     _ = person.send(Server.housemates.join(code_of(people[0], id)))
   }
@@ -145,6 +145,7 @@ test "the working and the copied result have all five housemates" with test_tabs
       "Study: Di pays $1,100",
       "Porch: Bo pays $950",
       "Total: $5,000",
+      "Method: Equal gain",
     ]
   })
 }
@@ -163,5 +164,41 @@ test "the page shows the result for a house of four" with test_tabs {
       "Ann Attic $1,450.03 $225.01 $1,225.02",
       "Together All rooms $4,900.03 $900.03 $4,000",
     ]
+  })
+}
+
+// Each but the last is tempted by the next one's room. 700.02 is left after the sweeteners.
+const chain_of_five: List<Part> = [
+  Part { says: [59_998, 70_000, 80_000, 140_000, 150_002], room: 4, rent: 117_002 },
+  Part { says: [70_000, 90_000, 125_000, 135_000, 80_000], room: 3, rent: 107_000 },
+  Part { says: [80_000, 115_000, 120_000, 92_500, 92_500], room: 2, rent: 97_000 },
+  Part { says: [105_000, 110_000, 95_000, 95_000, 95_000], room: 1, rent: 91_999 },
+  Part { says: [101_000, 99_000, 100_000, 100_000, 100_000], room: 0, rent: 86_999 },
+]
+
+test "four of five can need a sweetener, and an odd cent doesn't make a room better"
+    with test_tabs {
+  play(() => {
+    (id, people) = settle(chain_of_five, method: :no_envy)
+    shares = people[0].send(Server.houses.one(id)).outcome?.shares else []
+    expect shares.map(it => Part { says: it.figures, room: it.room, rent: it.rent })
+      == chain_of_five
+
+    tab = people[2].open_tab("/houses/{id}")
+    expect tab.has_text(css("#rents"), "the other $700.02 off. It doesn't divide evenly")
+    expect tab.texts(css("#rents li")) == [
+      "Ed's sweetener is $190. With a cent less, they'd prefer Study.",
+      "Bo's sweetener is $140. With a cent less, they'd prefer Box.",
+      "Di's sweetener is $90. With a cent less, they'd prefer Garden.",
+      "Ann's sweetener is $40. With a cent less, they'd prefer Attic.",
+    ]
+    expect tab.texts(css("#gains tbody tr")) == [
+      "Attic $800 $869.99 -$69.99",
+      "Garden $1,150 $919.99 $230.01",
+      "Box Yours $1,200 $970 $230",
+      "Study $925 $1,070 -$145",
+      "Porch $925 $1,170.02 -$245.02",
+    ]
+    expect tab.is_visible("No other room beats yours by more than a cent.")
   })
 }

@@ -18,7 +18,7 @@ pub data Housemate {
 }
 
 // One housemate's part of the result. `room` is a position in the house's list of rooms.
-pub data Share { person: Housemate, figures: List<Cents>, room: Int, rent: Int }
+pub data Share { person: Housemate, figures: List<Cents>, room: Int, sweetener: Int, rent: Int }
 pub data OutcomeView { shares: List<Share>, revealed_at: Moment }
 
 // All that one housemate may see of a house.
@@ -112,6 +112,7 @@ spec fn is_described(outcome: Outcome, housemates: [Housemate], shares: [Share])
     share.person == housemates[position]
       and outcome.figures.get(position) == share.figures
       and outcome.split.rooms.get(position) == share.room
+      and outcome.split.sweetener(position) == share.sweetener
       and outcome.split.rents.get(position) == share.rent
   }
 }
@@ -137,6 +138,7 @@ fn describe(outcome: Outcome, housemates: [Housemate]) -> OutcomeView {
     person: housemates[position],
     figures: outcome.figures[position],
     room: outcome.split.rooms[position],
+    sweetener: outcome.split.sweetener(position),
     rent: outcome.split.rents[position],
   })
 

@@ -3,6 +3,7 @@ import test_tabs { css }
 import server/scenarios { becomes_true }
 import ./household { Household, envious_figures }
 import ./main { play }
+import ../share/terms
 
 with scenarios, test_tabs
 
@@ -25,7 +26,7 @@ test "the last to answer is asked first, and then everyone's screen shows the re
     expect ann.is_visible("Together, $3,000")
     ann.click("Copy the result")
     expect ann.copied()
-      == "Elm Street\nAttic: Cy pays $1,250\nGarden: Ann pays $1,050\nBox: Bo pays $700\nTotal: $3,000"
+      == "Elm Street\nAttic: Cy pays $1,250\nGarden: Ann pays $1,050\nBox: Bo pays $700\nTotal: $3,000\nMethod: Equal gain"
   })
 }
 
@@ -107,5 +108,97 @@ test "under Equal gain, only someone who would gain more from another room is to
     for person in [home.ann, home.cy] {
       expect home.open(person).is_visible("No other room beats yours.")
     }
+  })
+}
+
+// ## No envy
+
+test "the working shows each sweetener and the room that it's for, but the copied result doesn't" {
+  play(() => {
+    home = Household.under(:no_envy, envious_figures)
+    bo = home.open(home.bo)
+    expect bo.has_text(
+      css("#rents"),
+      "They take $150, and everyone gets an equal part of the other $300 off.",
+    )
+    expect bo.texts(css("#rents tr")) == [
+      "Housemate Room Own figure Less sweetener Less equal part Rent",
+      "Ann Attic $1,200 $0 $100 $1,100",
+      "Bo Garden $1,200 $100 $100 $1,000",
+      "Cy Box $1,050 $50 $100 $900",
+      "Together All rooms $3,450 $150 $300 $3,000",
+    ]
+    expect bo.texts(css("#rents li")) == [
+      "Bo's sweetener is $100. With a cent less, they'd prefer Attic.",
+      "Cy's sweetener is $50. With a cent less, they'd prefer Garden.",
+    ]
+    expect bo.texts(css("#gains td strong")) == ["$200", "$200", "-$400"]
+    bo.click("Copy the result")
+    expect bo.copied()
+      == "Elm Street\nAttic: Ann pays $1,100\nGarden: Bo pays $1,000\nBox: Cy pays $900\nTotal: $3,000\nMethod: No envy"
+    bo.set_printing(true)
+    expect bo.is_visible("No envy")
+    for person in [home.ann, home.bo, home.cy] {
+      expect home.open(person).is_visible("No other room beats yours.")
+    }
+  })
+}
+
+test "odd cents go by what the sweeteners leave, and not by the whole surplus" {
+  play(() => {
+    home = Household.under(:no_envy, [[1000, 1000, 1000], [1000, 1000, 1000], [0, 1400, 1600]])
+    tab = home.open(home.ann)
+    expect tab.texts(css(".floor"))
+      == ["Attic Ann $933.34", "Garden Bo $933.33", "Box Cy $1,133.33"]
+    expect tab.texts(css("#rents li"))
+      == ["Cy's sweetener is $400. With a cent less, they'd prefer Garden."]
+    expect tab.has_text(css("#rents"), "those who joined last get a cent more")
+  })
+}
+
+test "the page says if nobody needed a sweetener" {
+  play(() => {
+    method = each(terms.Method.no_envy, :equal_gain)
+    home = Household.under(method, [[1500, 900, 600], [1200, 1200, 600], [1000, 1100, 900]])
+    tab = home.open(home.ann)
+    expect tab.texts(css(".floor .amount")) == ["$1,300", "$1,000", "$700"]
+    expect tab.has_text(css("#rents"), "Nobody needed a sweetener.") == (method == :no_envy)
+  })
+}
+
+test "the page says if the sweeteners take the whole surplus" {
+  play(() => {
+    home = Household.under(:no_envy, [[1000, 1000, 1000], [1000, 1000, 1000], [0, 1500, 1500]])
+    expect home.open(home.cy)
+      .has_text(css("#rents"), "They take all of it, so there's no equal part.")
+  })
+}
+
+test "a rent below zero is put down to a sweetener only if its owner has one" {
+  play(() => {
+    home = Household.under(:no_envy, [[3000, 0, 0], [2900, 100, 0], [0, 1300, 1700]])
+    tab = home.open(home.bo)
+    expect tab.texts(css("#rents tbody tr"))[..3] == [
+      "Ann Attic $3,000 $0 $200 $2,800",
+      "Bo Garden $100 $0 $200 -$100",
+      "Cy Box $1,700 $1,200 $200 $300",
+    ]
+    expect tab.texts(css("#rents li"))
+      == ["Cy's sweetener is $1,200. With a cent less, they'd prefer Garden."]
+    expect tab.texts(css(".alert")) == [
+      "Bo valued Garden at less than the amount that everyone gets off. So the others' rents include $100 that goes to Bo.",
+    ]
+  })
+}
+
+test "a sweetener can take a rent below zero, though the equal part alone wouldn't" {
+  play(() => {
+    home = Household.under(:no_envy, [[500, 2500, 0], [0, 2000, 1000], [100, 900, 2000]])
+    tab = home.open(home.cy)
+    expect tab.texts(css("#rents tbody tr"))[0] == "Ann Attic $500 $500 $300 -$300"
+    expect tab.has_text(
+      css(".alert"),
+      "at less than their sweetener and their equal part together.",
+    )
   })
 }

@@ -9,3 +9,15 @@ pub fn better_share(own: Share, shares: [Share]) -> Share? {
     .filter(other => gain(own, other) - gain(own, own) > 1)
     .max_by(other => (gain(own, other), 0 - other.room))
 }
+
+// The room that they'd prefer with a cent less of sweetener. That's before the equal parts come
+// off, when what they gain from their own room is just their sweetener.
+pub fn tempting_room(own: Share, shares: [Share]) -> Int? {
+  if own.sweetener == 0 { return none }
+  as_good = shares.filter(other => {
+    sweetened_rent = other.figures[other.room] - other.sweetener
+    other.room != own.room and own.figures[other.room] - sweetened_rent == own.sweetener
+  })
+
+  as_good.map(other => other.room).min()
+}

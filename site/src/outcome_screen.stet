@@ -41,12 +41,17 @@ pub view RevealedHouse(house: HouseView, outcome: OutcomeView) {
       />
     </section>
     for share in outcome.shares if share.rent < 0 key share.person.id {
+      discount = if share.sweetener > 0 {
+        "their sweetener and their equal part together"
+      } else {
+        "the amount that everyone gets off"
+      }
       <p class="alert warning">
-        "{share.person.name} valued {@terms.rooms[share.room].name} at less than the amount that everyone gets off. "
+        "{share.person.name} valued {@terms.rooms[share.room].name} at less than {discount}. "
         "So the others' rents include {money(0 - share.rent, @terms.currency)} that goes to {share.person.name}."
       </p>
     }
-    <Working terms={@terms} shares={outcome.shares}/>
+    <Working terms={@terms} method={house.details.method} shares={outcome.shares}/>
   </div>
 }
 
@@ -84,5 +89,5 @@ fn summary(house: HouseView, shares: [Share]) -> Text {
     "{terms.rooms[share.room].name}: {share.person.name} {verb} {money(share.rent.abs(), terms.currency)}"
   })
 
-  "{house.details.name}\n{lines.join("\n")}\nTotal: {money(terms.total.units, terms.currency)}"
+  "{house.details.name}\n{lines.join("\n")}\nTotal: {money(terms.total.units, terms.currency)}\nMethod: {house.details.method.label}"
 }

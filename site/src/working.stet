@@ -3,18 +3,18 @@
 import fields
 import icons { Icon }
 import extra/data_table
-import ../../share/terms { Terms }
+import ../../share/terms { Method, Terms }
 import ../../src/houses { Share }
 import ./amounts { money }
-import ./gains { better_share, gain }
+import ./gains { better_share, gain, tempting_room }
 
-pub view Working(terms: Terms, shares: List<Share>) {
+pub view Working(terms: Terms, method: Method, shares: List<Share>) {
   // An amount that's about the whole rent, and has cents, takes the most room.
   live amount_length = money(terms.total.units / 100 * 100 + 99, terms.currency).char_count()
 
   <div class="stack working" style.--amount-length="{@amount_length}">
     <FiguresTable terms={terms} shares={shares}/>
-    <RentsTable terms={terms} shares={shares}/>
+    <RentsTable terms={terms} method={method} shares={shares}/>
     if shares.first_where(share => share.person.is_you) is some(own) {
       <GainsTable terms={terms} own={own} shares={shares}/>
     }
@@ -86,7 +86,16 @@ view Swaps(terms: Terms, own: Share, others: List<Share>) {
   </details>
 }
 
-data RentsRow { id: Text, name: Text, room: Text, figure: Int, discount: Int, rent: Int }
+data RentsRow {
+  id: Text,
+  name: Text,
+  room: Text,
+  figure: Int,
+  sweetener: Int,
+  equal_part: Int,
+  rent: Int,
+}
+
 RentsRow is fields.Fields
 
 fn rents_rows(terms: Terms, shares: [Share]) -> List<RentsRow> {
@@ -95,7 +104,8 @@ fn rents_rows(terms: Terms, shares: [Share]) -> List<RentsRow> {
     name: share.person.name,
     room: terms.rooms[share.room].name,
     figure: share.figures[share.room],
-    discount: share.figures[share.room] - share.rent,
+    sweetener: share.sweetener,
+    equal_part: share.figures[share.room] - share.sweetener - share.rent,
     rent: share.rent,
   })
 
@@ -104,20 +114,28 @@ fn rents_rows(terms: Terms, shares: [Share]) -> List<RentsRow> {
     name: "Together",
     room: "All rooms",
     figure: rows.sum(row => row.figure),
-    discount: rows.sum(row => row.discount),
+    sweetener: rows.sum(row => row.sweetener),
+    equal_part: rows.sum(row => row.equal_part),
     rent: rows.sum(row => row.rent),
   }
 
   rows + [together]
 }
 
-view RentsTable(terms: Terms, shares: List<Share>) {
+view RentsTable(terms: Terms, method: Method, shares: List<Share>) {
   live surplus = combined_value(shares) - terms.total.units
+  live sweeteners = shares.sum(share => share.sweetener)
+  live left = @surplus - @sweeteners
   live columns = [
     data_table.column("name", "Housemate", sortable: false, cell_class: "wrap"),
     data_table.column("room", "Room", sortable: false, cell_class: "wrap"),
     data_table.column("figure", "Own figure", sortable: false),
-    data_table.column("discount", "Less", sortable: false),
+    data_table.column("sweetener", "Less sweetener", sortable: false, hidden: method != :no_envy),
+    data_table.column(
+      "equal_part",
+      if method == :no_envy { "Less equal part" } else { "Less" },
+      sortable: false,
+    ),
     data_table.column("rent", "Rent", sortable: false),
   ]
   live table = data_table.table(rents_rows(terms, shares), row => row.id, @columns)
@@ -128,19 +146,29 @@ view RentsTable(terms: Terms, shares: List<Share>) {
       <p>
         if @surplus == 0 {
           "The marked figures make exactly the rent, so everyone pays their own figure."
-        } else {
+        } else if @sweeteners == 0 {
           "The marked figures are {money(@surplus, terms.currency)} more than the rent, so everyone gets an equal part of that off."
+        } else {
+          "The marked figures are {money(@surplus, terms.currency)} more than the rent. "
+          "First come the sweeteners, which are the least off at which nobody would rather have another room. "
+          if @left == 0 {
+            "They take all of it, so there's no equal part."
+          } else {
+            "They take {money(@sweeteners, terms.currency)}, and everyone gets an equal part of the other {money(@left, terms.currency)} off."
+          }
         }
-        if @surplus % shares.size != 0 {
+        if @left % shares.size != 0 {
           " It doesn't divide evenly, so those who joined last get a cent more."
         }
+        if method == :no_envy and @sweeteners == 0 { " Nobody needed a sweetener." }
       </p>
     </hgroup>
     <data_table.Table table={@table} label="Everyone's rent">
       view cell(row, field) {
         match field {
           "figure" => "{money(row.figure, terms.currency)}"
-          "discount" => "{money(row.discount, terms.currency)}"
+          "sweetener" => "{money(row.sweetener, terms.currency)}"
+          "equal_part" => "{money(row.equal_part, terms.currency)}"
           "rent" => <strong class.together={row.id == "together"}>
             {money(row.rent, terms.currency)}
           </strong>
@@ -148,7 +176,19 @@ view RentsTable(terms: Terms, shares: List<Share>) {
         }
       }
     </data_table.Table>
+    if @sweeteners > 0 { <SweetenerReasons terms={terms} shares={shares}/> }
   </section>
+}
+
+view SweetenerReasons(terms: Terms, shares: List<Share>) {
+  <ul class="list">
+    for share in shares key share.person.id {
+      room = tempting_room(share, shares) else continue
+      <li>
+        "{share.person.name}'s sweetener is {money(share.sweetener, terms.currency)}. With a cent less, they'd prefer {terms.rooms[room].name}."
+      </li>
+    }
+  </ul>
 }
 
 data GainsRow { position: Int, room: Text, figure: Int, rent: Int, gain: Int }
