@@ -89,7 +89,7 @@ view SealedFigures(house: HouseView, own: List<Cents>, on.change) {
         if is_full(house) {
           "The result appears here once everyone is ready."
         } else {
-          "Once the house is full, you'll be asked to confirm who is in it."
+          "Once the house is full, you'll be asked to confirm who is in it, and the method."
         }
       </p>
     </hgroup>
