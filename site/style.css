@@ -26,7 +26,7 @@
 h1 { font-size: 2rem }
 h2 { font-size: 1.35rem; font-family: var(--font-heading) }
 h1, h2, h3, dialog p { overflow-wrap: anywhere }
-.alert { max-width: none }
+.alert { max-width: none; overflow-wrap: anywhere }
 .one-column { width: 100%; max-width: 44rem; margin-inline: auto }
 .centered { text-align: center; justify-items: center }
 .side-by-side {
@@ -47,11 +47,12 @@ h1, h2, h3, dialog p { overflow-wrap: anywhere }
 .sign-in-again::backdrop { background: var(--background) }
 fieldset[name=code] { display: contents }
 
-/* In the result's tables, names wrap, even in a heading. */
+/* In the result's tables, names wrap, even in a heading or a card's label. Amounts never do. */
 .working > section { container-type: inline-size }
-.working :is(th, th *, .wrap) { white-space: normal; overflow-wrap: anywhere }
+.working td:not(.wrap) { white-space: nowrap }
+.working :is(p, th, th *, .wrap), .working td::before { white-space: normal; overflow-wrap: anywhere }
 
-/* Here the rows aren't cards. Amounts can't wrap, so the type shrinks until five of them fit. */
+/* Here the rows aren't cards. So the type shrinks until five amounts fit side by side. */
 @media print, (width > 48rem) {
   .working table { font-size: min(14px, 100cqi / (3 * var(--amount-length) + 22)) }
   .working :is(th, td) { min-width: 7em; padding-inline: .5em; font-size: inherit }

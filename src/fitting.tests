@@ -10,30 +10,42 @@ import ./main { play }
 
 with scenarios, test_tabs
 
-// Five people and five rooms are named so, with a number. Each person moves the figures along.
-data Sample { person: Text, room: Text, figures: List<Cents>, currency: terms.Currency }
+// The people and the rooms are named so, with a number.
+data Sample { person: Text, room: Text, figures: List<List<Cents>>, currency: terms.Currency }
+
+// Each person's figures are the previous one's, moved along by a room.
+fn in_turn(first: List<Cents>) -> List<List<Cents>> {
+  List.filled_by(first.size, i => first[i..] + first[..i])
+}
 
 const wordy = Sample {
   person: "Alexandra ",
   room: "Garden room by the kitchen ",
-  figures: [150_002, 100_000, 60_000, 100_000, 89_998],
+  figures: in_turn([150_002, 100_000, 60_000, 100_000, 89_998]),
   currency: :usd,
 }
 
 const widest = Sample {
   person: "W".repeat(39),
   room: "W".repeat(29),
-  figures: [999_999_995, 1, 1, 1, 1],
+  figures: in_turn([999_999_995, 1, 1, 1, 1]),
   currency: :chf,
+}
+
+// A phone puts three rooms side by side. There's a sweetener here too, and a rent below zero.
+const widest_of_three = Sample {
+  ..widest,
+  figures: [[999_999_997, 1, 1], [966_666_665, 33_333_333, 1], [1, 433_333_333, 566_666_665]],
 }
 
 // No envy has the most columns.
 fn open_result(sample: Sample) -> BrowserTab {
-  people = List.filled_by(5, i => joined_as("{sample.person}{i}", mailbox: "person{i}"))
+  people =
+    List.filled_by(sample.figures.size, i => joined_as("{sample.person}{i}", mailbox: "person{i}"))
   agreed = Terms {
-    total: Rent(Money.units(sample.figures.sum())),
+    total: Rent(Money.units(sample.figures[0].sum())),
     currency: sample.currency,
-    rooms: List.filled_by(5, room => Room { id: room, name: "{sample.room}{room}" }),
+    rooms: List.filled_by(people.size, room => Room { id: room, name: "{sample.room}{room}" }),
   }
 
   id = people[0].send(Server.houses.create(Details {
@@ -46,9 +58,7 @@ fn open_result(sample: Sample) -> BrowserTab {
     _ = person.send(Server.housemates.join(code_of(people[0], id)))
   }
 
-  for i, person in people {
-    seal_in(person, id, sample.figures[i..] + sample.figures[..i])
-  }
+  for i, person in people { seal_in(person, id, sample.figures[i]) }
 
   people[1].open_tab("/houses/{id}")
 }
@@ -56,7 +66,7 @@ fn open_result(sample: Sample) -> BrowserTab {
 test "every table in the result fits a phone, a small window and a sheet of paper" {
   set_time_limit(2m)
   play(() => {
-    tab = open_result(each(wordy, widest))
+    tab = open_result(each(wordy, widest, widest_of_three))
 
     // 769 is the narrowest screen on which the rows aren't cards.
     for (width, is_printing) in [(320, false), (769, false), (900, false), (680, true)] {
