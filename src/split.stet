@@ -30,6 +30,12 @@ pub fn fair_split(figures: [List<Cents>], total: Cents, method: Method) -> Split
     }
   }
 
+  // Under No envy, the sweeteners are the smallest that leave nobody preferring another room.
+  claim if method == :no_envy {
+    sweeteners.are_enough(figures, result.rooms, result.sweeteners)
+      and sweeteners.are_needed(figures, result.rooms, result.sweeteners)
+  }
+
   // Each rent is the person's own figure, less their sweetener, less an equal part of what's left
   // of the surplus, to within a cent.
   claim result.sweeteners.size == if method == :no_envy { people } else { 0 }
@@ -52,6 +58,17 @@ pub fn fair_split(figures: [List<Cents>], total: Cents, method: Method) -> Split
     result.rents[person] <= figures[person][result.rooms[person]]
   }
 
+  // Under No envy, by anyone's own figures, no other room at its rent beats theirs by more than a
+  // cent.
+  claim if method == :no_envy {
+    every person, says in figures {
+      own_gain = says[result.rooms[person]] - result.rents[person]
+      every other in 0..people {
+        says[result.rooms[other]] - result.rents[other] <= own_gain + 1
+      }
+    }
+  }
+
   // There's always an answer.
   claim never panics except ["deep recursion"]
 
@@ -64,6 +81,7 @@ pub fn fair_split(figures: [List<Cents>], total: Cents, method: Method) -> Split
     }
     :no_envy => {
       offered = sweeteners.smallest(figures, rooms)
+      proof sweeteners.leave_the_total(figures, rooms, offered, total)
       sweetened = List.filled_by(own.size, person => Cents(own[person] - offered[person]))
       Split { rents: rents_for(sweetened, total), rooms, sweeteners: offered }
     }
