@@ -17,6 +17,7 @@ pub fn sent_result_is_fair(db: State, user: User, id: Text) -> ProofOnly<Bool> f
       and gives_out_each_room_once(house, sent.shares)
       and sent.shares.sum(share => share.rent) == house.details.terms.total.units
       and nobody_overpays(db, id, sent.shares)
+      and (house.details.method != :no_envy or nobody_envies(sent.shares))
   )
 }
 
@@ -41,5 +42,16 @@ spec fn nobody_overpays(db: State, house_id: Str, shares: [Share]) -> Bool {
       and share.figures == sealed
       and sealed.get(share.room) is some(figure)
       and share.rent <= figure
+  }
+}
+
+// `nobody_overpays` says that each share has the figures that its owner sealed.
+spec fn nobody_envies(shares: [Share]) -> Bool {
+  every own in shares {
+    every other in shares {
+      own.figures.get(own.room) is some(for_own)
+        and own.figures.get(other.room) is some(for_other)
+        and for_other - other.rent <= for_own - own.rent + 1
+    }
   }
 }

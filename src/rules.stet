@@ -2,7 +2,7 @@
 // `user_id` made, and looks only at the rows that differ.
 import ./access
 import ./split { Split, fair_split }
-import ./state { House, State, max_houses_each }
+import ./state { House, Outcome, State, max_houses_each }
 
 pub fn only_host_manages(before: State, after: State, user_id: Str) -> Bool {
   after.houses.all_changes(
@@ -240,6 +240,26 @@ fn nobody_overpays(db: State, house_id: Str, house: House, shares: Split) -> Boo
       (shares.rooms.get(person), shares.rents.get(person)) else return false
     figure = sealed.get(room) else return false
     if rent > figure { return false }
+  }
+
+  true
+}
+
+pub fn no_envy_is_kept(before: State, after: State) -> Bool {
+  after.outcomes.all_changes(before.outcomes, (id, _, new_outcome) => {
+    outcome = new_outcome else return true
+    after.houses.get(id)?.details.method != :no_envy or leaves_no_envy(outcome)
+  })
+}
+
+// Another room may be better by the odd cent.
+fn leaves_no_envy(outcome: Outcome) -> Bool {
+  (rooms, rents) = (outcome.split.rooms, outcome.split.rents)
+  for person, says in outcome.figures {
+    own_gain = says[rooms[person]] - rents[person]
+    for other, room in rooms {
+      if says[room] - rents[other] > own_gain + 1 { return false }
+    }
   }
 
   true

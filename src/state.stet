@@ -249,6 +249,12 @@ pub State is saved_state.Stored {
     )
     proved require kept_fair
 
+    kept_no_envy = tx.keeps_rule(
+      "under No envy, no other room beats anyone's own",
+      rules.no_envy_is_kept(before, after),
+    )
+    proved require kept_no_envy
+
     kept_source = tx.keeps_rule(
       "the result is made from the sealed figures",
       rules.outcome_follows_from_the_figures(before, after),

@@ -204,11 +204,11 @@ test "only you can confirm, with figures and for the full house" {
   expect broken_rule_from(db, "bo", it => force_confirmation(edit it, "bo", ["ann", "bo", "di"]))
     == rule
   expect broken_rule("ann", it => force_confirmation(edit it, "ann", ["ann", "bo"])) == rule
-  expect broken_rule_from(db, "bo", confirm_no_envy_for_bo) == rule
+  expect broken_rule_from(db, "bo", it => confirm_no_envy(edit it, "bo")) == rule
 }
 
-fn confirm_no_envy_for_bo(edit db: State) {
-  db.confirmations.put(("elm", "bo"), Confirmation {
+fn confirm_no_envy(edit db: State, user_id: Str) {
+  db.confirmations.put(("elm", user_id), Confirmation {
     housemates: ["ann", "bo", "cy"],
     method: :no_envy,
   })
@@ -243,7 +243,7 @@ test "figures are revealed only to the people whom their owner confirmed" {
 
 test "a rent is set only by the method that its payer confirmed" {
   var db = awaiting_cy()
-  confirm_no_envy_for_bo(edit db)
+  confirm_no_envy(edit db, "bo")
   expect broken_rule_from(db, "cy", it => finish(edit it, _ => {}))
     == "a rent is set only by the method that its payer confirmed"
 }
@@ -281,6 +281,26 @@ test "the rents add up, and nobody pays more than they said" {
   })
 
   expect covered_up == rule
+}
+
+test "under No envy, no other room beats anyone's own" {
+  var db = awaiting_cy()
+  choose_no_envy(edit db)
+  for user_id in ["ann", "bo"] { confirm_no_envy(edit db, user_id) }
+
+  // With these rents, Ann gains nothing from her room, and a cent or two from Bo's.
+  extra = each(1, 2)
+  broken = broken_rule_from(db, "cy", it => {
+    finish(edit it, outcome => { outcome.split.rents = [300_000, 0 - extra, extra] })
+    confirm_no_envy(edit it, "cy")
+  })
+
+  expect broken
+    == if extra == 2 {
+      "under No envy, no other room beats anyone's own"
+    } else {
+      "the result is made from the sealed figures"
+    }
 }
 
 test "nothing changes after the reveal" {

@@ -50,6 +50,7 @@ spec fn has_valid_outcomes(db: State) -> Bool {
     if db.outcomes.row(id) is some(outcome) {
       db.houses.row(id) is some(house)
         and is_fair(outcome, house)
+        and (house.details.method != :no_envy or has_no_envy(outcome))
         and every person, user_id in house.housemates {
           access.own_figures(db, user_id, id) == outcome.figures.get(person)
         }
@@ -70,4 +71,19 @@ spec fn is_fair(outcome: Outcome, house: House) -> Bool {
         and rents[person] <= figure
         and every earlier in 0..person { rooms[earlier] != rooms[person] }
     }
+}
+
+// By anyone's own figures, no other room at its rent beats theirs by more than a cent.
+spec fn has_no_envy(outcome: Outcome) -> Bool {
+  every person in 0..outcome.figures.size {
+    every other in 0..outcome.figures.size {
+      gain(outcome, person, other) <= gain(outcome, person, person) + 1
+    }
+  }
+}
+
+// `is_fair` says that none of these is missing.
+spec fn gain(outcome: Outcome, person: Int, occupant: Int) -> Int {
+  figure = outcome.figures.get(person)?.get(outcome.split.rooms.get(occupant) else 0) else 0
+  figure - (outcome.split.rents.get(occupant) else 0)
 }
