@@ -161,10 +161,6 @@ proof fn after_a_round(
       go_in_front(figures, rooms, person, other, offered[other])
     }
   }
-
-  prove every chain: List<Int> {
-    if is_chain(chain, rooms.size) and chain.size >= 2 { is_chain(chain[1..], rooms.size) }
-  }
 }
 
 proof fn after_the_last_round(figures: [List<Cents>], rooms: [Int], offered: [Int]) {
@@ -220,12 +216,9 @@ proof fn go_in_front_of(figures: [List<Cents>], rooms: [Int], person: Int, chain
   if chain.find(person) is some(at) {
     cut_chain(figures, rooms, chain, at)
     trading_adds_the_envy(figures, rooms, chain[..at + 1])
-    prove is_chain(chain[at..], rooms.size)
   } else {
     longer = [person] + chain
     prove is_chain(longer, rooms.size) and longer[1..] == chain
-    prove envy_along(figures, rooms, longer)
-      == envy(figures, rooms, person, chain[0]) + envy_along(figures, rooms, chain)
   }
 }
 
@@ -262,6 +255,8 @@ proof fn trading_adds_the_envy(figures: [List<Cents>], rooms: [Int], ring: [Int]
   if ring.size > 1 {
     trading_adds_the_envy(figures, rooms, ring[1..])
     rest = traded(rooms, ring[1..])
+
+    // The first joins the others' ring by swapping with the last, which is two moves.
     one_moves(figures, rest, ring[0], rooms[ring[1]])
     one_moves(figures, rest.with_item_at(ring[0], rooms[ring[1]]), last, rooms[ring[0]])
   }
@@ -307,7 +302,6 @@ proof fn each_room_once(row: [Cents], rooms: [Int]) {
   in_order_of_rooms(row, rooms)
   all = range_list(0, rooms.size)
   prove all.map(room => if rooms.has(room) { row[room] } else { 0 }) == row
-  prove all.map(person => rooms[person]) == rooms
 }
 
 proof fn in_order_of_rooms(row: [Cents], taken: [Int]) {
