@@ -55,12 +55,13 @@ fn settle_a_flat(host: TestClient, housemate: TestClient, details: Details) {
   id = host.send(Server.houses.create(details))
   var flat = copy details
   flat.terms.rooms = flat.terms.rooms[..2]
+  flat.method = :no_envy
   _ = host.send(Server.houses.update(id, Edit.of(details, flat)))
   _ = housemate.send(Server.housemates.join(code_of(host, id)))
   host.send(Server.housemates.remove(id, host.send(Server.houses.one(id)).housemates[1].id))
   seal_in(host, id, [200_000, 100_000])
   _ = housemate.send(Server.housemates.join(code_of(host, id)))
-  host.send(Server.figures.confirm(id, ids_in(host, id), :equal_gain))
+  host.send(Server.figures.confirm(id, ids_in(host, id), :no_envy))
   seal_in(housemate, id, [160_001, 139_999])
 }
 
