@@ -1,14 +1,21 @@
 # Notes
 
+## Open question
+**What should happen when rounding would break a promise?** The ticket's way of rounding can make someone pay more than they said, or under No envy leave them preferring another room by up to a dollar. It names neither rule, so both outrank it. On just those inputs, the odd dollars go to other people, and if that can't keep both rules, the rents keep their cents. The result says which happened. Would the owner rather loosen either promise by a dollar for houses that round?
+- Two people who both say 1,000.50 / 999.50 for $2,000 pay just that, since either rent would be rounded up past its payer's figure.
+- Under No envy, Ann says 1,000 / 1,000 / 1,000, and so does Bo, and Cy says 0 / 1,400 / 1,600. The rents before rounding are $933.34, $933.33 and $1,133.33. If Ann paid the odd dollar she'd prefer Bo's room, and the same goes for the others, so the cents stay.
+
 ## Rules that must always hold
 The result:
 - Everyone gets one room, and no other assignment has a higher combined value.
-- Under Equal gain, my rent is my own figure for my room, less an equal part of the surplus, to the cent.
+- Under Equal gain, my rent before any rounding is my own figure for my room, less an equal part of the surplus, to the cent.
 - Under No envy, it's my own figure, less my sweetener, less an equal part of what the sweeteners leave of the surplus. They're the smallest, of zero or more, at which nobody would gain more from another room than from their own. My gain from a room is my figure for it less its rent.
-- Under No envy, by my own figures, no other room at its rent beats mine by more than a cent.
-- My rent is only ever set by the method that I confirmed. The method never changes who gets which room.
+- Under No envy, by my own figures, no other room at its rent beats mine by more than a cent, rounded or not.
+- My rent is only ever set by the method that I confirmed, and only rounded if I confirmed that. Neither changes who gets which room.
+- Rounding never moves a rent by a dollar or more. A dollar here is a whole unit of the house's currency.
+- A house never has rounding on while its total has cents.
 - The rents add up exactly to the total.
-- I never pay more than I said my room was worth.
+- I never pay more than I said my room was worth, rounded or not.
 - Every housemate is shown the whole result, with each share beside the right person.
 
 The people:
@@ -25,9 +32,9 @@ The figures:
 - My figures are never used for a rent or for rooms other than the ones that I saw.
 - After the reveal nothing changes: not a figure, a rent, a room, the method or who is in the house.
 
-The confirmations:
+The confirmations, where "the method" includes whether the rents are rounded:
 - Only I can confirm for myself, and only with sealed figures in a full house. Sealing in a full house confirms too.
-- A confirmation is for the people and the method that my page showed. If the house has the other method when it arrives, or other people, even under the same names, it's refused. Figures that arrive that way are sealed, but unconfirmed.
+- A confirmation is for the people and the method that my page showed. If the house has another method when it arrives, or other people, even under the same names, it's refused. Figures that arrive that way are sealed, but unconfirmed.
 - Every confirmation is withdrawn when anyone leaves or is removed, the method changes, or the figures are all cleared. Changing the method back restores none. Taking my figures back withdraws mine. Nobody else can withdraw it in any other way.
 
 Who may see and do what:
@@ -43,6 +50,10 @@ Nobody is in charge of the site as a whole, so there's no admin who could look i
 
 ## Other rules that a user would notice
 - The host chooses the method. Equal gain is the spec's sum. It's the default, and the method of every house that was saved before there was a choice. A new round's form starts with its house's method.
+- "Round the rents" is off by default, and in every house that was saved before it. It goes with the method: the words "with rounded rents" follow the method's name wherever that's given, and all that's said here of showing, confirming or changing the method covers it.
+- With it on, each rent is rounded down to a whole dollar, even one below zero. The dollars that are then missing go one each to the rents that lost the most cents, and in a tie to whoever joined first.
+- If that would break a rule above, they go to the rents that lost the most cents in all, of the choices that break none, and in a tie to whoever joined first. If there's no such choice, no rent is rounded.
+- The result uses the rounded rents everywhere. If rounding moved any, it shows what was added to each or taken off, and says who pays the odd dollars. Sweeteners and equal parts are shown as they were before rounding.
 - Either method is kept even where it gives a rent below zero, and the result then says who is paid, and why. It's also kept where shading one's figures would pay.
 - The host's form, the invitation, the house and wherever I seal or confirm name the method, and say what it promises. The last warning names it, and so does the result, also when copied or printed.
 - Under No envy, the result shows each sweetener, or says that nobody needed one. For each above zero, it names the room that its owner would prefer if theirs alone were a cent less: the earliest listed, if there are several.
@@ -57,7 +68,7 @@ Nobody is in charge of the site as a whole, so there's no admin who could look i
 - Someone who leaves or is removed loses their figures. The others keep theirs.
 - Removing a housemate replaces the invitation link, so that they can't come back with the old one.
 - A confirmation that arrives late still counts if the house has the same people and method, even if someone has left and come back, or the method has changed and changed back.
-- New figures from a page that showed other people or the other method also withdraw a confirmation that their sender had already given.
+- New figures from a page that showed other people or another method also withdraw a confirmation that their sender had already given.
 - If someone is replaced or the method changes while a page is asking me to seal or confirm, my next press is stopped once, and I'm told to look again. That's so even if it has changed back. What I've typed stays.
 - If a house is waiting for me, it says "you", ahead of the others' names.
 - While a place is free, someone who has sealed is shown as yet to confirm, but the house doesn't say that it's waiting for them.
