@@ -9,6 +9,9 @@ pub type Rent = Money where 0 < it <= 10_000_000, "Enter a rent from 0.01 to 10,
 // Figures and rents are worked out in cents. No figure is over the highest rent.
 pub type Cents = Int where 0 <= it <= 1_000_000_000, "A figure has to be from zero to the total."
 
+// A whole unit of any of the currencies, in cents.
+pub const dollar = 100
+
 // Each of these has cents, as Money does.
 pub table Currency | code: Str | label: Str {
   usd              | "USD"     | "US dollars"

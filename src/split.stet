@@ -4,10 +4,13 @@ import ./assignment { combined_value, is_assignment, is_square, wins_tie }
 import ./sweeteners
 
 // Each person's room, and what they pay for it. A rent can be below zero (see NOTES.md).
-// `sweeteners` is empty under Equal gain.
-pub data Split { rooms: List<Int>, rents: List<Int>, sweeteners: List<Int> = [] }
+// `sweeteners` is empty under Equal gain. `roundings` has what rounding added to each rent, and is
+// empty if they weren't rounded.
+pub data Split { rooms: List<Int>, rents: List<Int>, sweeteners: List<Int> = [], roundings: List<Int> = [] }
 
 pub fn Split.sweetener(self, person: Int) -> Int { @sweeteners.get(person) else 0 }
+
+pub fn Split.rounding(self, person: Int) -> Int { @roundings.get(person) else 0 }
 
 pub fn fair_split(figures: [List<Cents>], total: Cents, method: Method) -> Split {
   require is_square(figures) and figures.all(row => row.sum() == total)
