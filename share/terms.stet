@@ -30,7 +30,7 @@ pub table Method | label: Str {
   no_envy        | "No envy"
 }
 
-// By this, a page knows that a confirmation was refused because the house has the other method.
+// By this, a page knows that a confirmation was refused because the house has another method.
 pub const other_method_code = "other_method"
 
 pub type HouseName = Text
@@ -49,7 +49,21 @@ pub type Rooms = List<Room> where min_rooms <= it.size <= max_rooms, "List 2 to 
 // Everything that a housemate's figures depend on. Whenever it changes, they're cleared.
 pub data Terms { total: Rent, currency: Currency = :usd, rooms: Rooms }
 
-pub data Details { name: HouseName, terms: Terms, method: Method = :equal_gain }
+// `is_rounded` goes with the method, so whatever shows, confirms or changes that covers both.
+pub data Details {
+  name: HouseName,
+  terms: Terms,
+  method: Method = :equal_gain,
+  is_rounded: Bool = false,
+}
+  where not is_rounded or terms.total.units % dollar == 0,
+    "The rents can't be rounded while the total has cents, since they wouldn't add up to it."
+
+pub fn Details.has_method(self, method: Method, is_rounded: Bool) -> Bool {
+  claim result == (@method == method and @is_rounded == is_rounded)
+
+  @method == method and @is_rounded == is_rounded
+}
 
 // Whether there's a figure for each room, and they add up to the total.
 pub fn Terms.is_divided_by(self, figures: [Cents]) -> Bool {

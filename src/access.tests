@@ -56,12 +56,13 @@ fn settle_a_flat(host: TestClient, housemate: TestClient, details: Details) {
   var flat = copy details
   flat.terms.rooms = flat.terms.rooms[..2]
   flat.method = :no_envy
+  flat.is_rounded = true
   _ = host.send(Server.houses.update(id, Edit.of(details, flat)))
   _ = housemate.send(Server.housemates.join(code_of(host, id)))
   host.send(Server.housemates.remove(id, host.send(Server.houses.one(id)).housemates[1].id))
   seal_in(host, id, [200_000, 100_000])
   _ = housemate.send(Server.housemates.join(code_of(host, id)))
-  host.send(Server.figures.confirm(id, ids_in(host, id), :no_envy))
+  host.send(Server.figures.confirm(id, ids_in(host, id), :no_envy, shown_rounded: true))
   seal_in(housemate, id, [160_001, 139_999])
 }
 

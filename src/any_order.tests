@@ -22,6 +22,7 @@ type Deed =
   | take_back
   | change_rooms
   | change_method
+  | change_rounding
   | rename
 
 // A deed is done from a page that has missed the last `lag` changes of people or method.
@@ -29,11 +30,12 @@ type Lag = Int where 0 <= it <= 2
 data Step { person: Person, deed: Deed, lag: Lag }
 type Steps = List<Step> where it.size <= 24
 
-data Page { people: List<Person>, method: Method }
+data Page { people: List<Person>, method: Method, is_rounded: Bool }
 
 data Model {
   people: List<Person> = [:ann],
   method: Method = :equal_gain,
+  is_rounded: Bool = false,
   earlier_pages: List<Page> = [],  // latest first
   sealed: Set<Person> = Set(),
   confirmed: Set<Person> = Set(),
@@ -42,8 +44,11 @@ data Model {
 fn Model.is_revealed(self) -> Bool { @confirmed.size == 3 }
 
 fn Model.shown(self, lag: Lag) -> Page {
-  if lag == 0 { return Page { people: @people, method: @method } }
-  @earlier_pages.get(lag - 1) else Page { people: [], method: :equal_gain }
+  if lag == 0 {
+    return Page { people: @people, method: @method, is_rounded: @is_rounded }
+  }
+
+  @earlier_pages.get(lag - 1) else Page { people: [], method: :equal_gain, is_rounded: false }
 }
 
 // Returns whether the step is accepted.
@@ -55,8 +60,10 @@ fn Model.apply(edit self, step: Step) -> Bool {
   }
 
   if not @people.has(person) or (@is_revealed() and step.deed != :join) { return false }
-  may_confirm =
-    @people.size == 3 and @people.all(other => shown.people.has(other)) and shown.method == @method
+  may_confirm = @people.size == 3
+    and @people.all(other => shown.people.has(other))
+    and shown.method == @method
+    and shown.is_rounded == @is_rounded
   match step.deed {
     :join => {}
     :leave | :be_removed => {
@@ -83,10 +90,15 @@ fn Model.apply(edit self, step: Step) -> Bool {
       @sealed = Set()
       @confirmed = Set()
     }
-    :change_method => {
+    :change_method | :change_rounding => {
       if person != :ann { return false }
       @earlier_pages.insert(0, @shown(0))
-      @method = other_than(@method)
+      if step.deed == :change_method {
+        @method = other_than(@method)
+      } else {
+        @is_rounded = not @is_rounded
+      }
+
       @confirmed = Set()
     }
     :rename => return person == :ann
@@ -131,15 +143,25 @@ fn RealHouse.send(self, step: Step, shown: Page) -> Reply {
     :leave => client.post_call(Server.housemates.leave(@id))
     :be_removed => @clients[0].post_call(Server.housemates.remove(@id, @user_ids[Int(step.person)]))
     :seal => client.post_call(
-      Server.figures.seal(@id, Seen.of(@details.terms), shown_ids, shown.method, [300_000, 0, 0])
+      Server.figures.seal(
+        @id,
+        Seen.of(@details.terms),
+        shown_ids,
+        shown.method,
+        [300_000, 0, 0],
+        shown_rounded: shown.is_rounded,
+      )
     )
-    :confirm => client.post_call(Server.figures.confirm(@id, shown_ids, shown.method))
+    :confirm => client.post_call(
+      Server.figures.confirm(@id, shown_ids, shown.method, shown_rounded: shown.is_rounded)
+    )
     :take_back => client.post_call(Server.figures.take_back(@id))
-    :change_rooms | :change_method | :rename => {
+    :change_rooms | :change_method | :change_rounding | :rename => {
       var edited = copy @details
       match step.deed {
         :change_rooms => edited.terms.rooms.swap(0, 1)
         :change_method => edited.method = other_than(edited.method)
+        :change_rounding => edited.is_rounded = not edited.is_rounded
         else => edited.name += "!"
       }
 
@@ -176,7 +198,7 @@ test "a house is revealed just when all have confirmed its people and method" (
       expect house.housemates.map(it => (it.name, it.has_answered, it.has_confirmed))
         == model.people.map(it => (Text(it.name), model.sealed.has(it), model.confirmed.has(it)))
       expect (house.outcome is not none) == model.is_revealed()
-      expect house.details.method == model.method
+      expect house.details.method == model.method and house.details.is_rounded == model.is_rounded
       real.details = house.details
       if house.invitation_code is some(code) { real.code = code }
     }

@@ -6,7 +6,7 @@ import server/private_rows { Private }
 import ../share/terms { Cents, Method, Terms, other_method_code }
 import ./access
 import ./assignment { is_square }
-import ./split { fair_split }
+import ./rounding { final_split }
 import ./state { Answer, Confirmation, House, Outcome, State }
 import ./validity { has_valid_answers }
 
@@ -15,7 +15,8 @@ const people_changed = "The people in the house have changed. Look again before 
 const method_changed = "The method has changed. Look again before you confirm."
 
 // `seen` is what the figures were meant for. They replace any earlier ones, and are confirmed if
-// `shown_ids`, the people on the sender's page, are the full house, and `shown_method` is its own.
+// `shown_ids`, the people on the sender's page, are the full house, and `shown_method` and
+// `shown_rounded` are its own. A page from before there was rounding doesn't send the last.
 export mutation seal(
   edit db: State,
   edit tx: Tx,
@@ -24,6 +25,7 @@ export mutation seal(
   shown_ids: List<Text>,
   shown_method: Method,
   figures: List<Cents>,
+  shown_rounded: Bool = false,
 ) {
   // It's refused only for a reason that NOTES.md gives, and always for those.
   claim succeeds
@@ -42,7 +44,7 @@ export mutation seal(
     db.has_confirmed(id, tx.user_id)
       == (saved.housemates.size == saved.details.terms.rooms.size
         and saved.has_just(shown_ids)
-        and saved.details.method == shown_method)
+        and saved.details.has_method(shown_method, shown_rounded))
   }
 
   house = access.house(db, tx.user_id, id, :answer)
@@ -53,7 +55,9 @@ export mutation seal(
 
   db.answers.put((id, tx.user_id), Private(tx.user_id, Answer { figures }))
   prove if has_valid_answers(old db) { has_valid_answers(db) }  // which the reveal relies on
-  if house.is_full() and house.has_just(shown_ids) and house.details.method == shown_method {
+  if house.is_full()
+      and house.has_just(shown_ids)
+      and house.details.has_method(shown_method, shown_rounded) {
     save_confirmation(edit db, tx, id, house)
   } else {
     db.confirmations.remove((id, tx.user_id))
@@ -61,27 +65,28 @@ export mutation seal(
 }
 
 // Agrees to open one's sealed figures to `shown_ids`, the people on the sender's page, and to have
-// one's rent set by `shown_method`.
+// one's rent set by `shown_method`, and rounded if `shown_rounded`.
 export mutation confirm(
   edit db: State,
   edit tx: Tx,
   id: Text,
   shown_ids: List<Text>,
   shown_method: Method,
+  shown_rounded: Bool = false,
 ) {
   claim succeeds
     == ((old db).houses.get(id) is some(saved)
       and saved.housemates.has(tx.user_id)
       and (old db).outcomes.get(id) is none
       and saved.has_just(shown_ids)
-      and saved.details.method == shown_method
+      and saved.details.has_method(shown_method, shown_rounded)
       and saved.housemates.size == saved.details.terms.rooms.size
       and (old db).answers.get((id, tx.user_id)) is not none)
   claim if succeeds { db.has_confirmed(id, tx.user_id) }
   claim identical(db.answers, (old db).answers) and identical(db.houses, (old db).houses)
 
   house = access.house(db, tx.user_id, id, :answer)
-  if house.details.method != shown_method {
+  if not house.details.has_method(shown_method, shown_rounded) {
     fail calls.invalid(method_changed).with_code(other_method_code)
   }
 
@@ -101,16 +106,17 @@ export mutation confirm(
 fn save_confirmation(edit db: State, tx: Tx, id: Str, house: House) {
   claim db.confirmations.get((id, tx.user_id))?.housemates == house.housemates
   claim db.confirmations.get((id, tx.user_id))?.method == house.details.method
+  claim db.confirmations.get((id, tx.user_id))?.is_rounded == house.details.is_rounded
 
   db.confirmations.put((id, tx.user_id), Confirmation.of(house))
   everyones = access.all_figures(db, id) else return
 
-  // So what `fair_split` requires can't stop the last confirmation.
+  // So what `final_split` requires can't stop the last confirmation.
   prove if has_valid_answers(old db) and db.houses.get(id) == house {
     is_square(everyones) and everyones.all(row => row.sum() == house.details.terms.total.units)
   }
 
-  shares = fair_split(everyones, house.details.terms.total.units, house.details.method)
+  shares = final_split(everyones, house.details)
   db.outcomes.insert(id, Outcome { figures: everyones, split: shares, revealed_at: tx.now })
 }
 

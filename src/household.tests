@@ -49,7 +49,14 @@ pub fn ids_in(person: TestClient, id: Str) -> List<Text> {
 pub fn seal_in(person: TestClient, id: Str, cents: List<Cents>) {
   shown = person.send(Server.houses.one(id)).details
   person.send(
-    Server.figures.seal(id, Seen.of(shown.terms), ids_in(person, id), shown.method, cents)
+    Server.figures.seal(
+      id,
+      Seen.of(shown.terms),
+      ids_in(person, id),
+      shown.method,
+      cents,
+      shown_rounded: shown.is_rounded,
+    )
   )
 }
 
@@ -69,6 +76,18 @@ pub fn Household.changing_to(self, method: Method) -> ExportCall<Details> {
 
 pub fn Household.change_to(self, method: Method) { _ = @ann.send(@changing_to(method)) }
 
+pub fn Household.is_rounded(self) -> Bool { @seen_by(@ann).details.is_rounded }
+
+// The call that turns rounding on or off, and changes nothing else.
+pub fn Household.setting_rounding(self, is_rounded: Bool) -> ExportCall<Details> {
+  was = @seen_by(@ann).details
+  Server.houses.update(@id, Edit.of(was, Details { ..was, is_rounded }))
+}
+
+pub fn Household.set_rounding(self, is_rounded: Bool) {
+  _ = @ann.send(@setting_rounding(is_rounded))
+}
+
 pub fn Household.open(self, person: TestClient) -> BrowserTab { person.open_tab("/houses/{@id}") }
 
 // The call that seals these figures, which are in dollars, if nobody has been removed.
@@ -79,12 +98,13 @@ pub fn Household.sealing(self, dollars: [Int]) -> ExportCall<()> {
     ids_in(@ann, @id),
     @method(),
     dollars.map(amount => Cents(amount * 100)),
+    shown_rounded: @is_rounded(),
   )
 }
 
 // The call that confirms the people and the method that the house has now.
 pub fn Household.confirming(self) -> ExportCall<()> {
-  Server.figures.confirm(@id, ids_in(@ann, @id), @method())
+  Server.figures.confirm(@id, ids_in(@ann, @id), @method(), shown_rounded: @is_rounded())
 }
 
 // Ann does best in Garden, Bo in Box and Cy in Attic. That's worth 3,450, so each gets 150 off.
@@ -133,10 +153,23 @@ pub const by_equal_gain: List<(Int, Int)> = [(0, 105_000), (1, 105_000), (2, 90_
 pub const by_no_envy: List<(Int, Int)> = [(0, 110_000), (1, 100_000), (2, 90_000)]
 
 // A full house, in which people seal these figures in the order that they joined.
-pub fn Household.under(method: Method, dollars: [List<Int>]) -> Household {
+pub fn Household.under(
+  method: Method,
+  dollars: [List<Int>],
+  is_rounded: Bool = false,
+) -> Household {
   home = Household.full()
   home.change_to(method)
+  if is_rounded { home.set_rounding(true) }
   people = [home.ann, home.bo, home.cy]
   for position, says in dollars { people[position].send(home.sealing(says)) }
   home
 }
+
+// ## Figures whose rents have cents
+
+pub const uneven_figures: List<List<Int>> = [[1200, 900, 900], [1300, 1200, 500], [800, 1100, 1100]]
+
+// These are under Equal gain.
+pub const to_the_cent: List<(Int, Int)> = [(0, 103_334), (1, 103_333), (2, 93_333)]
+pub const to_the_dollar: List<(Int, Int)> = [(0, 103_400), (1, 103_300), (2, 93_300)]

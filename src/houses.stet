@@ -17,8 +17,17 @@ pub data Housemate {
   has_confirmed: Bool,
 }
 
-// One housemate's part of the result. `room` is a position in the house's list of rooms.
-pub data Share { person: Housemate, figures: List<Cents>, room: Int, sweetener: Int, rent: Int }
+// One housemate's part of the result. `room` is a position in the house's list of rooms, and
+// `rounding` is how much of `rent` was added by rounding it.
+pub data Share {
+  person: Housemate,
+  figures: List<Cents>,
+  room: Int,
+  sweetener: Int,
+  rounding: Int,
+  rent: Int,
+}
+
 pub data OutcomeView { shares: List<Share>, revealed_at: Moment }
 
 // All that one housemate may see of a house.
@@ -113,6 +122,7 @@ spec fn is_described(outcome: Outcome, housemates: [Housemate], shares: [Share])
       and outcome.figures.get(position) == share.figures
       and outcome.split.rooms.get(position) == share.room
       and outcome.split.sweetener(position) == share.sweetener
+      and outcome.split.rounding(position) == share.rounding
       and outcome.split.rents.get(position) == share.rent
   }
 }
@@ -139,6 +149,7 @@ fn describe(outcome: Outcome, housemates: [Housemate]) -> OutcomeView {
     figures: outcome.figures[position],
     room: outcome.split.rooms[position],
     sweetener: outcome.split.sweetener(position),
+    rounding: outcome.split.rounding(position),
     rent: outcome.split.rents[position],
   })
 
@@ -210,7 +221,7 @@ export mutation update(edit db: State, edit tx: Tx, id: Text, change: Edit<Detai
     house.terms_changed_at = tx.now
   }
 
-  if details.method != house.details.method {
+  if not house.details.has_method(details.method, details.is_rounded) {
     _ = db.confirmations.remove_range(:under(id))
     house.method_changed_at = tx.now
   }

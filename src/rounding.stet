@@ -1,12 +1,20 @@
 // Rounds the rents to whole dollars, or whole units of another currency. All amounts are in cents.
-import ../share/terms { Cents, Method, dollar }
+import ../share/terms { Cents, Details, Method, dollar }
 import ./assignment { is_assignment, is_square }
-import ./split { Split }
+import ./split { Split, fair_split }
+
+// The result for a house, with its rents rounded if it asks for that.
+pub fn final_split(figures: [List<Cents>], details: Details) -> Split {
+  require is_square(figures) and figures.all(row => row.sum() == details.terms.total.units)
+
+  exact = fair_split(figures, details.terms.total.units, details.method)
+  if details.is_rounded { round_rents(figures, exact, details.method) } else { exact }
+}
 
 // Rounds each rent down, and adds a dollar each to those that lost the most cents, until they make
 // the total again. That could charge someone more than they said, or bring back envy. So this takes
 // the nearest rounding that does neither, and leaves the cents if there's none (see NOTES.md).
-pub fn round_rents(figures: [List<Cents>], exact: Split, method: Method) -> Split {
+fn round_rents(figures: [List<Cents>], exact: Split, method: Method) -> Split {
   require is_square(figures) and is_assignment(exact.rooms, figures.size, figures.size)
   require exact.rents.size == figures.size
 

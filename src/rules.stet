@@ -1,7 +1,8 @@
 // The tests behind `State.rules`. Each compares the saved data before and after one change, which
 // `user_id` made, and looks only at the rows that differ.
 import ./access
-import ./split { Split, fair_split }
+import ./rounding { final_split }
+import ./split { Split }
 import ./state { House, Outcome, State, max_houses_each }
 
 pub fn only_host_manages(before: State, after: State, user_id: Str) -> Bool {
@@ -145,14 +146,14 @@ pub fn only_own_confirmation(before: State, after: State, user_id: Str) -> Bool 
       and after.has_answered(house_id, owner_id)
       and house.housemates.size == house.details.terms.rooms.size
       and agreed.housemates == house.housemates
-      and agreed.method == house.details.method
+      and house.details.has_method(agreed.method, agreed.is_rounded)
   })
 }
 
 pub fn no_stale_confirmations(before: State, after: State) -> Bool {
   go_with_people = after.houses.all_changes(before.houses, (id, old_house, new_house) => {
     was = old_house else return true
-    (new_house is some(now) and nobody_went(was, now) and now.details.method == was.details.method)
+    (new_house is some(now) and nobody_went(was, now) and has_same_method(was, now))
       or was.housemates.all(user_id => not after.confirmations.has((id, user_id)))
   })
 
@@ -171,12 +172,16 @@ pub fn confirmations_are_not_lost(before: State, after: State, user_id: Str) -> 
     (some(was), some(now)) =
       (before.houses.get(house_id), after.houses.get(house_id)) else return true
     now.details.terms != was.details.terms
-      or now.details.method != was.details.method
+      or not has_same_method(was, now)
       or not nobody_went(was, now)
   })
 }
 
 fn nobody_went(was: House, now: House) -> Bool { was.housemates.all(id => now.housemates.has(id)) }
+
+fn has_same_method(was: House, now: House) -> Bool {
+  now.details.has_method(was.details.method, was.details.is_rounded)
+}
 
 // This reads the rows itself, so that it shares no mistake with the code that decides on a reveal.
 pub fn revealed_only_with_consent(before: State, after: State) -> Bool {
@@ -193,7 +198,9 @@ pub fn rents_are_set_as_confirmed(before: State, after: State) -> Bool {
   after.outcomes.all_changes(before.outcomes, (id, _, _) => {
     house = after.houses.get(id) else return false
     house.housemates.all(payer_id => {
-      after.confirmations.get((id, payer_id))?.method == house.details.method
+      after.confirmations.get((id, payer_id)) is some(agreed)
+        and agreed.method == house.details.method
+        and agreed.is_rounded == house.details.is_rounded
     })
   })
 }
@@ -270,7 +277,6 @@ pub fn outcome_follows_from_the_figures(before: State, after: State) -> Bool {
     outcome = new_outcome else return true
     house = after.houses.get(id) else return false
     access.all_figures(after, id) == outcome.figures
-      and outcome.split
-        == fair_split(outcome.figures, house.details.terms.total.units, house.details.method)
+      and outcome.split == final_split(outcome.figures, house.details)
   })
 }

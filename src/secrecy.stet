@@ -274,12 +274,22 @@ pub fn seal_tells_nothing(
   shown_ids: List<Text>,
   shown_method: Method,
   amounts: List<Cents>,
+  shown_rounded: Bool,
 ) -> ProofOnly<Bool> fails nothing {
   proved require worlds.start_alike()
   claim result
 
   is_alike = worlds.change_alike(
-    (edit db, edit tx) => figures.seal(edit db, edit tx, id, seen, shown_ids, shown_method, amounts)
+    (edit db, edit tx) => figures.seal(
+      edit db,
+      edit tx,
+      id,
+      seen,
+      shown_ids,
+      shown_method,
+      amounts,
+      shown_rounded: shown_rounded,
+    )
   )
 
   // If this reveals some other house, it does so in both worlds, with the same result.
@@ -304,12 +314,20 @@ pub fn confirm_tells_nothing(
   id: Text,
   shown_ids: List<Text>,
   shown_method: Method,
+  shown_rounded: Bool,
 ) -> ProofOnly<Bool> fails nothing {
   proved require worlds.start_alike()
   claim result
 
   is_alike = worlds.change_alike(
-    (edit db, edit tx) => figures.confirm(edit db, edit tx, id, shown_ids, shown_method)
+    (edit db, edit tx) => figures.confirm(
+      edit db,
+      edit tx,
+      id,
+      shown_ids,
+      shown_method,
+      shown_rounded: shown_rounded,
+    )
   )
 
   // If this reveals some other house, it does so in both worlds, with the same result.

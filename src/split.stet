@@ -6,7 +6,12 @@ import ./sweeteners
 // Each person's room, and what they pay for it. A rent can be below zero (see NOTES.md).
 // `sweeteners` is empty under Equal gain. `roundings` has what rounding added to each rent, and is
 // empty if they weren't rounded.
-pub data Split { rooms: List<Int>, rents: List<Int>, sweeteners: List<Int> = [], roundings: List<Int> = [] }
+pub data Split {
+  rooms: List<Int>,
+  rents: List<Int>,
+  sweeteners: List<Int> = [],
+  roundings: List<Int> = [],
+}
 
 pub fn Split.sweetener(self, person: Int) -> Int { @sweeteners.get(person) else 0 }
 

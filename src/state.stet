@@ -65,16 +65,21 @@ pub HouseIndexes is store.Indexes<Text, House> {
 pub data Answer { figures: List<Cents> }
 
 // The people to whom one housemate has agreed to open their figures, by user id, and the method
-// that may set their rent.
+// that may set their rent, with or without rounding.
 pub type Confirmation {
   pub readonly housemates: List<Text>,
   pub readonly method: Method = :equal_gain,
+  pub readonly is_rounded: Bool = false,
 }
 
 pub Confirmation is store.Row
 
 pub fn Confirmation.of(house: House) -> Confirmation {
-  Confirmation { housemates: house.housemates, method: house.details.method }
+  Confirmation {
+    housemates: house.housemates,
+    method: house.details.method,
+    is_rounded: house.details.is_rounded,
+  }
 }
 
 // What the reveal shows. `figures` has each housemate's answer, in the order that they joined.
@@ -106,11 +111,12 @@ pub fn State.has_confirmed(self, house_id: Str, user_id: Str) -> Bool {
     == (@houses.get(house_id) is some(it)
       and @confirmations.get((house_id, user_id)) is some(agreed)
       and agreed.housemates == it.housemates
-      and agreed.method == it.details.method)
+      and agreed.method == it.details.method
+      and agreed.is_rounded == it.details.is_rounded)
 
   house = @houses.get(house_id) else return false
   given = @confirmations.get((house_id, user_id)) else return false
-  given.housemates == house.housemates and given.method == house.details.method
+  given.housemates == house.housemates and house.details.has_method(given.method, given.is_rounded)
 }
 
 pub fn State.is_everyone_ready(self, house_id: Str) -> Bool {

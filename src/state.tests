@@ -64,6 +64,7 @@ test "only its host can manage a house" {
   expect broken_rule("bo", db => edit_house(edit db, it => { it.details.name = "Mine" })) == rule
   expect broken_rule("bo", db => edit_house(edit db, it => { it.invitation_code = "" })) == rule
   expect broken_rule("bo", choose_no_envy) == rule
+  expect broken_rule("bo", choose_rounding) == rule
   expect broken_rule("cy", db => db.houses.put("elm", house_of(["ann", "cy"]))) == rule
   expect broken_rule("bo", db => db.houses.put("elm", house_of(["ann"]))) is none
 }
@@ -205,6 +206,7 @@ test "only you can confirm, with figures and for the full house" {
     == rule
   expect broken_rule("ann", it => force_confirmation(edit it, "ann", ["ann", "bo"])) == rule
   expect broken_rule_from(db, "bo", it => confirm_no_envy(edit it, "bo")) == rule
+  expect broken_rule_from(db, "bo", it => confirm_rounding(edit it, "bo")) == rule
 }
 
 fn confirm_no_envy(edit db: State, user_id: Str) {
@@ -218,6 +220,17 @@ fn choose_no_envy(edit db: State) {
   edit_house(edit db, it => { it.details.method = :no_envy })
 }
 
+fn confirm_rounding(edit db: State, user_id: Str) {
+  db.confirmations.put(("elm", user_id), Confirmation {
+    housemates: ["ann", "bo", "cy"],
+    is_rounded: true,
+  })
+}
+
+fn choose_rounding(edit db: State) {
+  edit_house(edit db, it => { it.details.is_rounded = true })
+}
+
 test "confirmations go when a housemate, their figures or the method does" {
   rule = "confirmations go when a housemate, their figures or the method does"
   without_cy = house_of(["ann", "bo"])
@@ -225,6 +238,7 @@ test "confirmations go when a housemate, their figures or the method does" {
     == rule
   expect broken_rule_from(awaiting_cy(), "bo", db => db.answers.remove(("elm", "bo"))) == rule
   expect broken_rule_from(awaiting_cy(), "ann", choose_no_envy) == rule
+  expect broken_rule_from(awaiting_cy(), "ann", choose_rounding) == rule
 }
 
 test "confirmations stay while the housemates, the terms and the method do" {
@@ -243,7 +257,7 @@ test "figures are revealed only to the people whom their owner confirmed" {
 
 test "a rent is set only by the method that its payer confirmed" {
   var db = awaiting_cy()
-  confirm_no_envy(edit db, "bo")
+  if each(false, true) { confirm_rounding(edit db, "bo") } else { confirm_no_envy(edit db, "bo") }
   expect broken_rule_from(db, "cy", it => finish(edit it, _ => {}))
     == "a rent is set only by the method that its payer confirmed"
 }

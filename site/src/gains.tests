@@ -14,7 +14,14 @@ const someone = Housemate {
 // Four rooms at 100 each, with no sweeteners. The first to have joined has the last room, and so
 // on.
 fn shares_with(figures: List<Cents>) -> List<Share> {
-  [3, 2, 1, 0].map(room => Share { person: someone, figures, room, sweetener: 0, rent: 100 })
+  [3, 2, 1, 0].map(room => Share {
+    person: someone,
+    figures,
+    room,
+    sweetener: 0,
+    rounding: 0,
+    rent: 100,
+  })
 }
 
 fn better_than_last(figures: List<Cents>) -> Int? {
