@@ -1,9 +1,11 @@
-// Houses that earlier builds saved, each in a scene. In both, Ann, Bo and Cy have a decided house
+// Houses that earlier builds saved, each in a scene. In each, Ann, Bo and Cy have a decided house
 // and a newer one that's open.
 import test_tabs { css }
 import server/scenarios { TestClient, anonymous, as_user, wait }
 import ./account
-import ./household { Household, by_equal_gain, elm_street, envious_figures }
+import ./household {
+  Household, by_equal_gain, elm_street, envious_figures, to_the_cent, to_the_dollar, uneven_figures,
+}
 import ./houses
 import ./main { play_from }
 
@@ -30,6 +32,18 @@ const before_methods: [(Str, [u8])] = [
   ("data/state.0", later_0),
   ("data/state.1", later_1),
   ("data/state.end", later_end),
+]
+
+const unrounded_0: [u8] = embed "earlier_data/before_rounding/state.0"
+const unrounded_1: [u8] = embed "earlier_data/before_rounding/state.1"
+const unrounded_end: [u8] = embed "earlier_data/before_rounding/state.end"
+
+// Both houses have `uneven_figures`. The decided one is under No envy. The open one is under Equal
+// gain, and Ann and Bo are ready.
+const before_rounding: [(Str, [u8])] = [
+  ("data/state.0", unrounded_0),
+  ("data/state.1", unrounded_1),
+  ("data/state.end", unrounded_end),
 ]
 
 fn signed_in(name: Str) -> TestClient {
@@ -80,5 +94,32 @@ test "houses from before there were methods use Equal gain, and keep their confi
     expect home.method() == :equal_gain and home.who_is_ready() == ["Ann", "Bo"]
     home.cy.send(home.sealing(envious_figures[2]))
     expect home.rooms_and_rents(home.bo) == by_equal_gain
+  })
+}
+
+test "houses from before there was rounding keep their cents and their confirmations"
+    with test_tabs {
+  play_on_earlier_data(before_rounding, (home, decided) => {
+    expect decided.rooms_and_rents(decided.bo) == [(0, 106_667), (1, 96_667), (2, 96_666)]
+    expect not home.is_rounded() and home.who_is_ready() == ["Ann", "Bo"]
+    home.cy.send(home.sealing(uneven_figures[2]))
+    expect home.rooms_and_rents(home.bo) == to_the_cent
+    for house in [home, decided] {
+      expect not house.open(house.bo)
+        .screen()
+        .lower_ascii()
+        .replace("new round", "")
+        .contains("round")
+    }
+  })
+}
+
+test "such a house can turn rounding on" {
+  play_on_earlier_data(before_rounding, (home, _) => {
+    home.set_rounding(true)
+    home.cy.send(home.sealing(uneven_figures[2]))
+    expect home.who_is_ready() == ["Cy"]
+    for person in [home.ann, home.bo] { person.send(home.confirming()) }
+    expect home.rooms_and_rents(home.bo) == to_the_dollar
   })
 }

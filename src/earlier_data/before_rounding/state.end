@@ -1,0 +1,2 @@
+
+21352367 19116 29 2 5151
