@@ -6,7 +6,7 @@ import ../../share/terms { Method, other_method_code }
 import ../../src/figures
 import ../../src/houses { HouseView }
 import ./housemates_card { PeopleToConfirm, address_of }
-import ./methods { MethodLine }
+import ./methods { MethodLine, method_name }
 import ./progress { is_full, is_last, is_ready }
 
 // For someone whose sealed figures are unconfirmed. It shows nothing while a place is free.
@@ -19,7 +19,12 @@ pub view ConfirmationPrompt(house: HouseView) {
       return
     }
 
-    await Server.figures.confirm(house.id, shown.ids, shown.method) catch refusal {
+    await Server.figures.confirm(
+      house.id,
+      shown.ids,
+      shown.method,
+      shown_rounded: shown.is_rounded,
+    ) catch refusal {
       @agreement.note_refusal(shown, refusal)
       fail refusal
     }
@@ -41,23 +46,23 @@ pub view ConfirmationPrompt(house: HouseView) {
 pub view MethodToConfirm(house: HouseView) {
   if not is_ready(house) and house.method_changed_at is some(moment) {
     <p class="alert warning">
-      "The method was changed to {house.details.method.label} on {locale.date_time(moment)}. That withdrew any earlier confirmations."
+      "The method was changed to {method_name(house.details)} on {locale.date_time(moment)}. That withdrew any earlier confirmations."
     </p>
   }
-  <MethodLine method={house.details.method}/>
+  <MethodLine details={house.details}/>
 }
 
 // What a page showed when its button was pressed.
-pub data Agreement { ids: List<Text>, method: Method }
+pub data Agreement { ids: List<Text>, method: Method, is_rounded: Bool }
 
 // A namesake can take someone's place unnoticed, so this stops the first press after anyone is
-// replaced, or the method changes. `calls.deciding_on` would also stop one after a newcomer has
-// merely joined.
+// replaced, or the method or its rounding changes. `calls.deciding_on` would also stop one after a
+// newcomer has merely joined.
 pub helper agreement_shown(house: HouseView, is_asking: Bool) {
   live ids = house.housemates.map(person => person.id)
-  live method = house.details.method
+  live method = (house.details.method, house.details.is_rounded)
   var earlier_ids = Set<Text>()
-  var earlier_methods = Set<Method>()
+  var earlier_methods = Set<(Method, Bool)>()
 
   task remember_people {
     restart on @ids
@@ -74,7 +79,11 @@ pub helper agreement_shown(house: HouseView, is_asking: Bool) {
   // The server has told them of one change, which the page may have yet to show. Once is enough.
   pub fn note_refusal(refused: Agreement, reason: CallError) {
     if reason.code == other_method_code {
-      @earlier_methods = if @method == refused.method { Set() } else { Set.of([@method]) }
+      @earlier_methods = if @method == (refused.method, refused.is_rounded) {
+        Set()
+      } else {
+        Set.of([@method])
+      }
     } else if reason.kind is :invalid {
       @earlier_ids = if @ids == refused.ids { Set() } else { Set.of(@ids) }
     }
@@ -91,7 +100,7 @@ pub helper agreement_shown(house: HouseView, is_asking: Bool) {
     @earlier_ids = Set.of(@ids)
     @earlier_methods = Set.of([@method])
     if not changes.is_empty() { fail calls.invalid("{changes}Look again before you go on.") }
-    Agreement { ids: @ids, method: @method }
+    Agreement { ids: @ids, method: house.details.method, is_rounded: house.details.is_rounded }
   }
 }
 
@@ -101,7 +110,7 @@ pub fn warn_of_reveal(house: HouseView, what: Text, accept: Text) -> Bool {
     .map(person => "{person.name} ({address_of(person)})")
   await dialog.confirm(
     "Yours is the last {what}",
-    detail: "It reveals everyone's figures and sets the rents by {house.details.method.label}, for good. Yours are shown to {locale.list(others)}.",
+    detail: "It reveals everyone's figures and sets the rents by {method_name(house.details)}, for good. Yours are shown to {locale.list(others)}.",
     accept: accept,
     decline: "Not yet",
   )

@@ -33,7 +33,14 @@ view FiguresPrompt(house: HouseView, on.close) {
   fn seal(amounts: List<Cents>) {
     shown = @agreement.at_press()
     if is_last(house) and not await warn_of_reveal(house, "answer", "Seal and reveal") { return }
-    await Server.figures.seal(house.id, @decision.seen, shown.ids, shown.method, amounts)
+    await Server.figures.seal(
+      house.id,
+      @decision.seen,
+      shown.ids,
+      shown.method,
+      amounts,
+      shown_rounded: shown.is_rounded,
+    )
     await on.close()
   }
 

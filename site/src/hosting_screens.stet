@@ -95,6 +95,10 @@ view EditHouseScreen(id: Text) at "/houses/{id}/edit" in Layout {
         <p class="alert warning">
           "Changing the method keeps everyone's figures, but withdraws every confirmation, including yours."
         </p>
+      } else if @draft.is_rounded.value() != @details.is_rounded {
+        <p class="alert warning">
+          "Turning rounding on or off keeps everyone's figures, but withdraws every confirmation, including yours."
+        </p>
       }
       <footer>
         <button type="button" on.click={router.return_to("/houses/{id}")}>"Cancel"</button>

@@ -3,7 +3,7 @@ import editing { Draft }
 import icons { Icon }
 import ../../share/terms { Currency, Details, Method, Room, max_rooms, min_rooms }
 import ./layout { Field }
-import ./methods { promise_of }
+import ./methods { promise_of, rounding_promise }
 
 pub view HouseFields(edit details: Draft<Details>) {
   live room_count = @details.terms.rooms.size
@@ -53,6 +53,11 @@ pub view HouseFields(edit details: Draft<Details>) {
       </label>
     }
   </fieldset>
+  <label>
+    <input type="checkbox" checked={edit @details.is_rounded}/>
+    "Round the rents"
+    <small>{rounding_promise(@details.method.value() else :equal_gain)}</small>
+  </label>
 }
 
 view RoomFields(edit room: Draft<Room>, position: Int, may_remove: Bool, on.remove) {

@@ -23,7 +23,7 @@ view HouseScreen(id: Text) at "/houses/{id}" in Layout {
     <hgroup>
       <h1>{@house.details.name}</h1>
       <p>{rent_and_rooms(@house.details.terms)}</p>
-      <MethodLine method={@house.details.method}/>
+      <MethodLine details={@house.details}/>
     </hgroup>
     if @house.outcome is not none {
       <a class="button screen-only" href="/houses/{id}/again">"Start a new round"</a>

@@ -17,7 +17,7 @@ view InvitationScreen(code: Text) at "/join/{code}" in Layout {
   <hgroup class="centered">
     <h1>"{@invitation.host_name} has invited you to {@details.name}"</h1>
     <p>"Say in private what each bedroom is worth to you. You'll never pay more than you said."</p>
-    <MethodLine method={@details.method}/>
+    <MethodLine details={@details}/>
   </hgroup>
   <div class="side-by-side">
     <HouseDrawing terms={@details.terms} caption={rent_and_rooms(@details.terms)}/>

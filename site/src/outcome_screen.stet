@@ -6,6 +6,7 @@ import ../../src/houses { HouseView, OutcomeView, Share }
 import ./amounts { money }
 import ./house_drawing { HouseDrawing }
 import ./layout { copy_text }
+import ./methods { method_name }
 import ./working { Working }
 
 pub view RevealedHouse(house: HouseView, outcome: OutcomeView) {
@@ -89,5 +90,5 @@ fn summary(house: HouseView, shares: [Share]) -> Text {
     "{terms.rooms[share.room].name}: {share.person.name} {verb} {money(share.rent.abs(), terms.currency)}"
   })
 
-  "{house.details.name}\n{lines.join("\n")}\nTotal: {money(terms.total.units, terms.currency)}\nMethod: {house.details.method.label}"
+  "{house.details.name}\n{lines.join("\n")}\nTotal: {money(terms.total.units, terms.currency)}\nMethod: {method_name(house.details)}"
 }
