@@ -54,7 +54,8 @@ fieldset[name=code] { display: contents }
 
 /* Here the rows aren't cards. So the type shrinks until five amounts fit side by side. */
 @media print, (width > 48rem) {
-  .working table { font-size: min(14px, 100cqi / (3 * var(--amount-length) + 22)) }
+  .working table { font-size: min(14px, 100cqi / max(3 * var(--amount-length) + 22, var(--least-ems, 0))) }
+  .working table:has(th:nth-child(7)) { --least-ems: 50 } /* Seven columns need this, however short the amounts. */
   .working :is(th, td) { min-width: 7em; padding-inline: .5em; font-size: inherit }
   .working th { padding-block: .5em; vertical-align: bottom }
 }

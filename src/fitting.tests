@@ -11,7 +11,13 @@ import ./main { play }
 with scenarios, test_tabs
 
 // The people and the rooms are named so, with a number.
-data Sample { person: Text, room: Text, figures: List<List<Cents>>, currency: terms.Currency }
+data Sample {
+  person: Text,
+  room: Text,
+  figures: List<List<Cents>>,
+  currency: terms.Currency,
+  is_rounded: Bool = false,
+}
 
 // Each person's figures are the previous one's, moved along by a room.
 fn in_turn(first: List<Cents>) -> List<List<Cents>> {
@@ -38,6 +44,29 @@ const widest_of_three = Sample {
   figures: [[999_999_997, 1, 1], [966_666_665, 33_333_333, 1], [1, 433_333_333, 566_666_665]],
 }
 
+// There are sweeteners here too.
+const widest_rounded = Sample {
+  ..widest,
+  figures: [
+    [999_999_996, 1, 1, 1, 1],
+    [966_666_664, 33_333_333, 1, 1, 1],
+    [1, 433_333_333, 566_666_664, 1, 1],
+    [1, 1, 233_333_333, 766_666_664, 1],
+    [1, 1, 1, 133_333_333, 866_666_664],
+  ],
+  is_rounded: true,
+}
+
+const wordy_rounded = Sample {
+  ..wordy,
+  figures: [[150_002, 100_000, 60_000, 100_000, 89_998]]
+    + in_turn([160_000, 100_000, 60_000, 90_000, 90_000])[1..],
+  is_rounded: true,
+}
+
+// Short amounts get the largest type.
+const cheap_rounded = Sample { ..wordy, figures: in_turn([400, 200, 200]), is_rounded: true }
+
 // No envy has the most columns.
 fn open_result(sample: Sample) -> BrowserTab {
   people =
@@ -52,6 +81,7 @@ fn open_result(sample: Sample) -> BrowserTab {
     name: "Oak Lane",
     terms: agreed,
     method: :no_envy,
+    is_rounded: sample.is_rounded,
   }))
 
   for person in people {
@@ -66,7 +96,9 @@ fn open_result(sample: Sample) -> BrowserTab {
 test "every table in the result fits a phone, a small window and a sheet of paper" {
   set_time_limit(2m)
   play(() => {
-    tab = open_result(each(wordy, widest, widest_of_three))
+    sample = each(wordy, widest, widest_of_three, wordy_rounded, widest_rounded, cheap_rounded)
+    tab = open_result(sample)
+    expect tab.has_text(css("#rents thead"), "Rounding") == sample.is_rounded
 
     // 769 is the narrowest screen on which the rows aren't cards.
     for (width, is_printing) in [(320, false), (769, false), (900, false), (680, true)] {

@@ -122,9 +122,12 @@ test "a house can't be set up with the box on and cents in its total" with test_
     tab.click(box)
     tab.click("Create house")
     expect tab.is_visible(total_has_cents) and ann.send(Server.houses.mine()).is_empty()
-    tab.click(box)
+
+    // Either can give way.
+    total = each("$3,000.50", "$3,000")
+    if total == "$3,000" { tab.type("Total rent", "3000") } else { tab.click(box) }
     tab.click("Create house")
-    expect tab.is_visible("$3,000.50 for 2 bedrooms")
+    expect tab.is_visible("{total} for 2 bedrooms")
   })
 }
 

@@ -7,6 +7,7 @@ import ./amounts { money }
 import ./house_drawing { HouseDrawing }
 import ./layout { copy_text }
 import ./methods { method_name }
+import ./odd_dollars { could_not_round }
 import ./working { Working }
 
 pub view RevealedHouse(house: HouseView, outcome: OutcomeView) {
@@ -52,7 +53,7 @@ pub view RevealedHouse(house: HouseView, outcome: OutcomeView) {
         "So the others' rents include {money(0 - share.rent, @terms.currency)} that goes to {share.person.name}."
       </p>
     }
-    <Working terms={@terms} method={house.details.method} shares={outcome.shares}/>
+    <Working details={house.details} shares={outcome.shares}/>
   </div>
 }
 
@@ -90,5 +91,11 @@ fn summary(house: HouseView, shares: [Share]) -> Text {
     "{terms.rooms[share.room].name}: {share.person.name} {verb} {money(share.rent.abs(), terms.currency)}"
   })
 
-  "{house.details.name}\n{lines.join("\n")}\nTotal: {money(terms.total.units, terms.currency)}\nMethod: {method_name(house.details)}"
+  note = if could_not_round(house.details, shares) {
+    "\nThese rents couldn't be rounded."
+  } else {
+    ""
+  }
+
+  "{house.details.name}\n{lines.join("\n")}\nTotal: {money(terms.total.units, terms.currency)}\nMethod: {method_name(house.details)}{note}"
 }

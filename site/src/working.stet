@@ -3,20 +3,23 @@
 import fields
 import icons { Icon }
 import extra/data_table
-import ../../share/terms { Method, Terms }
+import ../../share/terms { Details, Terms }
 import ../../src/houses { Share }
-import ./amounts { money }
+import ./amounts { money, signed_money }
 import ./gains { better_share, gain, tempting_room }
+import ./odd_dollars { has_moved_a_rent, rounding_reason }
 
-pub view Working(terms: Terms, method: Method, shares: List<Share>) {
+pub view Working(details: Details, shares: List<Share>) {
+  live terms = details.terms
+
   // An amount that's about the whole rent, and has cents, takes the most room.
-  live amount_length = money(terms.total.units / 100 * 100 + 99, terms.currency).char_count()
+  live amount_length = money(@terms.total.units / 100 * 100 + 99, @terms.currency).char_count()
 
   <div class="stack working" style.--amount-length="{@amount_length}">
-    <FiguresTable terms={terms} shares={shares}/>
-    <RentsTable terms={terms} method={method} shares={shares}/>
+    <FiguresTable terms={@terms} shares={shares}/>
+    <RentsTable details={details} shares={shares}/>
     if shares.first_where(share => share.person.is_you) is some(own) {
-      <GainsTable terms={terms} own={own} shares={shares}/>
+      <GainsTable terms={@terms} own={own} shares={shares}/>
     }
   </div>
 }
@@ -93,6 +96,7 @@ data RentsRow {
   figure: Int,
   sweetener: Int,
   equal_part: Int,
+  rounding: Int,
   rent: Int,
 }
 
@@ -105,7 +109,8 @@ fn rents_rows(terms: Terms, shares: [Share]) -> List<RentsRow> {
     room: terms.rooms[share.room].name,
     figure: share.figures[share.room],
     sweetener: share.sweetener,
-    equal_part: share.figures[share.room] - share.sweetener - share.rent,
+    equal_part: share.figures[share.room] - share.sweetener + share.rounding - share.rent,
+    rounding: share.rounding,
     rent: share.rent,
   })
 
@@ -116,29 +121,42 @@ fn rents_rows(terms: Terms, shares: [Share]) -> List<RentsRow> {
     figure: rows.sum(row => row.figure),
     sweetener: rows.sum(row => row.sweetener),
     equal_part: rows.sum(row => row.equal_part),
+    rounding: rows.sum(row => row.rounding),
     rent: rows.sum(row => row.rent),
   }
 
   rows + [together]
 }
 
-view RentsTable(terms: Terms, method: Method, shares: List<Share>) {
-  live surplus = combined_value(shares) - terms.total.units
+view RentsTable(details: Details, shares: List<Share>) {
+  live terms = details.terms
+  live surplus = combined_value(shares) - @terms.total.units
   live sweeteners = shares.sum(share => share.sweetener)
   live left = @surplus - @sweeteners
   live columns = [
     data_table.column("name", "Housemate", sortable: false, cell_class: "wrap"),
     data_table.column("room", "Room", sortable: false, cell_class: "wrap"),
     data_table.column("figure", "Own figure", sortable: false),
-    data_table.column("sweetener", "Less sweetener", sortable: false, hidden: method != :no_envy),
+    data_table.column(
+      "sweetener",
+      "Less sweetener",
+      sortable: false,
+      hidden: details.method != :no_envy,
+    ),
     data_table.column(
       "equal_part",
-      if method == :no_envy { "Less equal part" } else { "Less" },
+      if details.method == :no_envy { "Less equal part" } else { "Less" },
       sortable: false,
+    ),
+    data_table.column(
+      "rounding",
+      "Rounding",
+      sortable: false,
+      hidden: not has_moved_a_rent(shares),
     ),
     data_table.column("rent", "Rent", sortable: false),
   ]
-  live table = data_table.table(rents_rows(terms, shares), row => row.id, @columns)
+  live table = data_table.table(rents_rows(@terms, shares), row => row.id, @columns)
 
   <section class="card stack" id="rents">
     <hgroup>
@@ -147,36 +165,38 @@ view RentsTable(terms: Terms, method: Method, shares: List<Share>) {
         if @surplus == 0 {
           "The marked figures make exactly the rent, so everyone pays their own figure."
         } else if @sweeteners == 0 {
-          "The marked figures are {money(@surplus, terms.currency)} more than the rent, so everyone gets an equal part of that off."
+          "The marked figures are {money(@surplus, @terms.currency)} more than the rent, so everyone gets an equal part of that off."
         } else {
-          "The marked figures are {money(@surplus, terms.currency)} more than the rent. "
+          "The marked figures are {money(@surplus, @terms.currency)} more than the rent. "
           "First come the sweeteners, which are the least off at which nobody would rather have another room. "
           if @left == 0 {
             "They take all of it, so there's no equal part."
           } else {
-            "They take {money(@sweeteners, terms.currency)}, and everyone gets an equal part of the other {money(@left, terms.currency)} off."
+            "They take {money(@sweeteners, @terms.currency)}, and everyone gets an equal part of the other {money(@left, @terms.currency)} off."
           }
         }
         if @left % shares.size != 0 {
           " It doesn't divide evenly, so those who joined last get a cent more."
         }
-        if method == :no_envy and @sweeteners == 0 { " Nobody needed a sweetener." }
+        if details.method == :no_envy and @sweeteners == 0 { " Nobody needed a sweetener." }
       </p>
+      if rounding_reason(details, shares) is some(reason) { <p id="rounding">{reason}</p> }
     </hgroup>
     <data_table.Table table={@table} label="Everyone's rent">
       view cell(row, field) {
         match field {
-          "figure" => "{money(row.figure, terms.currency)}"
-          "sweetener" => "{money(row.sweetener, terms.currency)}"
-          "equal_part" => "{money(row.equal_part, terms.currency)}"
+          "figure" => "{money(row.figure, @terms.currency)}"
+          "sweetener" => "{money(row.sweetener, @terms.currency)}"
+          "equal_part" => "{money(row.equal_part, @terms.currency)}"
+          "rounding" => "{signed_money(row.rounding, @terms.currency)}"
           "rent" => <strong class.together={row.id == "together"}>
-            {money(row.rent, terms.currency)}
+            {money(row.rent, @terms.currency)}
           </strong>
           else => "{@table.cell_text(row, field)}"
         }
       }
     </data_table.Table>
-    if @sweeteners > 0 { <SweetenerReasons terms={terms} shares={shares}/> }
+    if @sweeteners > 0 { <SweetenerReasons terms={@terms} shares={shares}/> }
   </section>
 }
 
