@@ -60,8 +60,6 @@ pub data Details {
     "The rents can't be rounded while the total has cents, since they wouldn't add up to it."
 
 pub fn Details.has_method(self, method: Method, is_rounded: Bool) -> Bool {
-  claim result == (@method == method and @is_rounded == is_rounded)
-
   @method == method and @is_rounded == is_rounded
 }
 

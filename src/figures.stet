@@ -44,7 +44,8 @@ export mutation seal(
     db.has_confirmed(id, tx.user_id)
       == (saved.housemates.size == saved.details.terms.rooms.size
         and saved.has_just(shown_ids)
-        and saved.details.has_method(shown_method, shown_rounded))
+        and saved.details.method == shown_method
+        and saved.details.is_rounded == shown_rounded)
   }
 
   house = access.house(db, tx.user_id, id, :answer)
@@ -79,7 +80,8 @@ export mutation confirm(
       and saved.housemates.has(tx.user_id)
       and (old db).outcomes.get(id) is none
       and saved.has_just(shown_ids)
-      and saved.details.has_method(shown_method, shown_rounded)
+      and saved.details.method == shown_method
+      and saved.details.is_rounded == shown_rounded
       and saved.housemates.size == saved.details.terms.rooms.size
       and (old db).answers.get((id, tx.user_id)) is not none)
   claim if succeeds { db.has_confirmed(id, tx.user_id) }

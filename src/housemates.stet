@@ -72,8 +72,17 @@ fn save_without(edit db: State, id: Str, house: House, user_id: Str) {
   db.answers.remove((id, user_id))
   db.addresses.remove((id, user_id))
   _ = db.confirmations.remove_range(:under(id))
-  db.houses.put(id, House {
-    ..house,
-    housemates: house.housemates.filter(other => other != user_id),
-  })
+  staying = house.housemates.filter(other => other != user_id)
+
+  // So they keep their order, and nobody is in twice who wasn't already.
+  prove house.housemates.filter(other => staying.has(other)) == staying
+  prove staying.filter(other => not house.housemates.has(other)).is_empty()
+  prove if are_distinct(house.housemates) { are_distinct(staying) }
+  db.houses.put(id, House { ..house, housemates: staying })
+}
+
+spec fn are_distinct(ids: [Text]) -> Bool {
+  every later in 0..ids.size {
+    every earlier in 0..later { ids[earlier] != ids[later] }
+  }
 }

@@ -85,7 +85,7 @@ fn model_rents(exact: [Int], payers: [Int]) -> List<Int> {
   rents
 }
 
-fn is_harmless(figures: [List<Cents>], rooms: [Int], rents: [Int], method: Method) -> Bool {
+fn is_everyone_content(figures: [List<Cents>], rooms: [Int], rents: [Int], method: Method) -> Bool {
   List
     .filled_by(rooms.size, person => {
       gains = List.filled_by(rooms.size, other => figures[person][rooms[other]] - rents[other])
@@ -99,7 +99,7 @@ fn model_rounding(figures: [List<Cents>], exact: Split, method: Method) -> List<
   people = List.filled_by(figures.size, person => Int(person))
   lost = exact.rents.map(rent => rent.floor_mod(100))
   by_ticket = model_rents(exact.rents, people.sorted_by(person => 0 - lost[person]))
-  if is_harmless(figures, exact.rooms, by_ticket, method) { return by_ticket }
+  if is_everyone_content(figures, exact.rooms, by_ticket, method) { return by_ticket }
 
   // Each number picks some payers. The first to join is its highest bit, so they win a tie.
   var best = copy exact.rents, most_lost = 0
@@ -107,7 +107,7 @@ fn model_rounding(figures: [List<Cents>], exact: Split, method: Method) -> List<
     payers = people.filter(person => number / Int(2).pow(people.size - 1 - person) % 2 == 1)
     if payers.size * 100 != lost.sum() or payers.any(person => lost[person] == 0) { continue }
     (rents, lost_in_all) = (model_rents(exact.rents, payers), payers.sum(person => lost[person]))
-    if lost_in_all >= most_lost and is_harmless(figures, exact.rooms, rents, method) {
+    if lost_in_all >= most_lost and is_everyone_content(figures, exact.rooms, rents, method) {
       best = rents
       most_lost = lost_in_all
     }

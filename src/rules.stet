@@ -146,7 +146,8 @@ pub fn only_own_confirmation(before: State, after: State, user_id: Str) -> Bool 
       and after.has_answered(house_id, owner_id)
       and house.housemates.size == house.details.terms.rooms.size
       and agreed.housemates == house.housemates
-      and house.details.has_method(agreed.method, agreed.is_rounded)
+      and agreed.method == house.details.method
+      and agreed.is_rounded == house.details.is_rounded
   })
 }
 
@@ -180,7 +181,7 @@ pub fn confirmations_are_not_lost(before: State, after: State, user_id: Str) -> 
 fn nobody_went(was: House, now: House) -> Bool { was.housemates.all(id => now.housemates.has(id)) }
 
 fn has_same_method(was: House, now: House) -> Bool {
-  now.details.has_method(was.details.method, was.details.is_rounded)
+  now.details.method == was.details.method and now.details.is_rounded == was.details.is_rounded
 }
 
 // This reads the rows itself, so that it shares no mistake with the code that decides on a reveal.

@@ -77,6 +77,9 @@ pub fn fair_split(figures: [List<Cents>], total: Cents, method: Method) -> Split
     }
   }
 
+  // Nothing is rounded yet.
+  claim result.roundings.is_empty()
+
   // There's always an answer.
   claim never panics except ["deep recursion"]
 
