@@ -52,7 +52,7 @@ Nobody is in charge of the site as a whole, so there's no admin who could look i
 - The host chooses the method. Equal gain is the spec's sum. It's the default, and the method of every house that was saved before there was a choice. A new round's form starts with its house's method.
 - "Round the rents" is off by default, and in every house that was saved before it. It goes with the method: the words "with rounded rents" follow the method's name wherever that's given, and all that's said here of showing, confirming or changing the method covers it.
 - With it on, each rent is rounded down to a whole dollar, even one below zero. The dollars that are then missing go one each to the rents that lost the most cents, and in a tie to whoever joined first.
-- If that would break a rule above, they go to the rents that lost the most cents in all, of the choices that break none, and in a tie to whoever joined first. If there's no such choice, no rent is rounded.
+- If that would break a rule above, they go to the rents that lost the most cents in all, of the choices that break none, and in a tie to whoever joined first. If there's no such choice, no rent is rounded, and the copied result says so too.
 - The result uses the rounded rents everywhere. If rounding moved any, it shows what was added to each or taken off, and says who pays the odd dollars. Sweeteners and equal parts are shown as they were before rounding.
 - Either method is kept even where it gives a rent below zero, and the result then says who is paid, and why. It's also kept where shading one's figures would pay.
 - The host's form, the invitation, the house and wherever I seal or confirm name the method, and say what it promises. The last warning names it, and so does the result, also when copied or printed.
