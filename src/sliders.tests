@@ -54,3 +54,88 @@ test "swiping up from a slider scrolls the page, and what Bo typed sets his rent
     expect home.rooms_and_rents(home.bo) == to_the_cent
   })
 }
+
+// How far a finger goes down, and to one side. It then turns, and goes on sideways.
+const swipes: List<(F64, F64)> = [(-100.0, 0.0), (-100.0, 90.0), (100.0, 30.0)]
+
+test "a touch that scrolls changes no figure at any moment, wherever it starts" {
+  set_time_limit(5m)
+  play(() => {
+    target = each("Slider for Attic", "Slider for Box", "Your figure for Garden", "Start over")
+    bo = bos_phone(Household.full())
+
+    // The middle two are on the knobs of Box and Attic.
+    for along in [0.02, 0.18, 0.43, 0.98] {
+      for (down, aside) in swipes {
+        bo.scroll_by(css("form"), 0.0, bo.bounding_box(target).y - 350.0)
+        top = page_top(bo)
+        always(
+          () => typed(bo) == ["1300", "1200", ""],
+          () => {
+            (x, y) = touch(bo, target, along)
+            inward = if bo.bounding_box(target).x + x < 195.0 { 1.0 } else { -1.0 }
+            bo.finger_move(target, x + inward * aside, y + down)
+            bo.finger_move(target, x + inward * (aside + 60.0), y)
+            bo.finger_up()
+          },
+        )
+
+        expect page_top(bo) != top and sliders(bo) == ["130000", "120000", "50000"]
+      }
+    }
+  })
+}
+
+fn sliders(tab: BrowserTab) -> List<Text> {
+  ["Attic", "Garden", "Box"].map(room => tab.value("Slider for {room}"))
+}
+
+test "a sideways drag or a tap sets a figure on a phone, even after a swipe" {
+  play(() => {
+    bo = bos_phone(Household.full())
+    (x, y) = touch(bo, "Slider for Garden", 0.4)
+    bo.finger_move("Slider for Garden", x, y - 100.0)
+    bo.finger_up()
+
+    // The figure follows the finger before it's lifted.
+    _ = touch(bo, "Slider for Garden", 0.4)
+    bo.finger_move("Slider for Garden", 0.0, y + 10.0)
+    expect typed(bo) == ["1300", "0", ""]
+    bo.finger_up()
+    expect typed(bo) == ["1300", "0", ""]
+    bo.tap("Slider for Box")
+    expect typed(bo) == ["1300", "0", "1500"]
+  })
+}
+
+test "a mouse and the arrow keys set a figure, even after a swipe" {
+  play(() => {
+    bo = bos_phone(Household.full())
+    (x, y) = touch(bo, "Slider for Garden", 0.4)
+    bo.finger_move("Slider for Garden", x, y - 100.0)
+    bo.finger_up()
+    bo.press_in("Slider for Garden", "right")
+    expect typed(bo) == ["1300", "1205", ""]
+
+    bo.point_at("Slider for Garden", x, y)
+    bo.pointer_down()
+    bo.point_at("Slider for Garden", 0.0, y)
+    expect typed(bo) == ["1300", "0", ""]
+    bo.pointer_up()
+    bo.click("Slider for Box")
+    expect typed(bo) == ["1300", "0", "1500"]
+  })
+}
+
+test "a figure goes back if the browser takes over a touch that had begun to slide" {
+  play(() => {
+    bo = bos_phone(Household.full())
+    (_, y) = touch(bo, "Slider for Box", 0.2)
+    bo.finger_move("Slider for Box", 0.0, y)
+    expect typed(bo) == ["1300", "1200", "0"]
+    bo.cancel_touch()
+    expect typed(bo) == ["1300", "1200", ""]
+    bo.press_in("Slider for Box", "right")
+    expect typed(bo) == ["1300", "1200", "505"]
+  })
+}
