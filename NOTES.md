@@ -29,6 +29,7 @@ The figures:
 - Until the reveal, nobody else can learn anything about my figures but that I've given them. That includes the host.
 - Nobody else learns my figures unless I myself confirmed exactly the people who are in the house at the reveal, whatever the order of joining, leaving, removing and answering.
 - A house is revealed as soon as it's full and has everyone's figures and confirmations, and no sooner. The result is made from just those figures.
+- A touch that scrolls the page changes no figure, wherever it starts.
 - My figures are never used for a rent or for rooms other than the ones that I saw.
 - After the reveal nothing changes: not a figure, a rent, a room, the method or who is in the house.
 
@@ -79,5 +80,6 @@ Nobody is in charge of the site as a whole, so there's no admin who could look i
 - The total is from 0.01 to 10,000,000, in a currency that has cents.
 - Two rooms in a house can't have the same name.
 - In the form, rooms that are left blank share what the others leave. Figures aren't kept on the device, so a reload loses any that aren't sealed.
+- A finger sets a slider by a tap or a sideways drag. If the browser takes the touch over, as for an incoming call, the figure goes back.
 - Housemates who have the same name are numbered, as in "Sam" and "Sam (2)".
 - Names of rooms or of housemates count as the same if they differ only in case, in extra spaces or in invisible characters.

@@ -3,6 +3,7 @@ import icons { Icon }
 import ../../share/terms { Cents, Room, Terms }
 import ./amounts { money }
 import ./dividing { field_text, read_cents }
+import ./figure_slider { FigureSlider }
 import ./house_drawing { HouseDrawing }
 
 // `sealed` is what they've already answered, if anything. `children` go just above the buttons.
@@ -93,15 +94,14 @@ view RoomFigure(terms: Terms, position: Int, room: Room, amount: Int, edit typed
       />
       <span class="muted">{terms.currency.code}</span>
     </div>
-    <input
-      type="range"
+    <FigureSlider
       min="0"
       max="{terms.total.units}"
       step="{dividing.slider_step(terms.total.units)}"
       aria-label="Slider for {room.name}"
       aria-valuetext={money(amount, terms.currency)}
-      value={amount}
-      on.input={@typed = field_text(value)}
+      amount={amount}
+      typed={edit @typed}
     />
   </div>
 }
