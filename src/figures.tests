@@ -1,7 +1,9 @@
+import calls { Edit }
 import test_tabs { css }
 import server/scenarios { becomes_true, wait }
-import ./household { Household, anns_figures, bos_figures, cys_figures }
+import ./household { Household, anns_figures, bos_figures, cys_figures, elm_street, seal_in }
 import ./housemates
+import ./houses
 import ./main { play }
 
 with scenarios
@@ -120,6 +122,38 @@ test "figures that miss the total can't be sealed until they're mended" with tes
     expect home.seen_by(home.ann).own_figures == some([150_000, 75_000, 75_000])
     tab.click("Take them back")
     expect tab.value("Your figure for Attic") == "" and home.who_has_answered().is_empty()
+  })
+}
+
+test "1.200 isn't taken for 1.20, and the form says how to write it" with test_tabs {
+  play(() => {
+    home = Household.full()
+    var in_euros = elm_street()
+    in_euros.terms.currency = :eur
+    _ = home.ann.send(Server.houses.update(home.id, Edit.of(elm_street(), in_euros)))
+    seal_in(home.ann, home.id, [120_000, 90_000, 90_000])
+    seal_in(home.cy, home.id, [80_000, 110_000, 110_000])
+    bo = home.open(home.bo)
+    bo.type("Your figure for Attic", "1.200")
+    bo.type("Your figure for Garden", "1.000")
+    expect bo.texts(css(".balance .status"))
+      == ["Write each figure as an amount, such as 850 or 850.50"]
+    expect bo.has_text(css(".balance"), "at most two digits after the point")
+    bo.press_in("Your figure for Garden", "enter")
+    expect bo.is_disabled("Seal my figures") and not bo.is_visible("Seal and reveal")
+    expect home.who_has_answered() == ["Ann", "Cy"]
+
+    bo.type("Your figure for Garden", "1000.00")
+    for typed in ["1200.5", "1200.50"] {
+      bo.type("Your figure for Attic", typed)
+      expect bo.texts(css(".floor .amount")) == ["€1,200.50", "€1,000", "€799.50"]
+      expect bo.texts(css(".balance")) == ["Adds up to €3,000"]
+    }
+
+    bo.type("Your figure for Attic", "1200")
+    bo.press("enter")
+    bo.click("Seal and reveal")
+    expect home.rooms_and_rents(home.bo) == [(0, 110_000), (1, 90_000), (2, 100_000)]
   })
 }
 
