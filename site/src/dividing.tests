@@ -3,6 +3,24 @@ test "an amount is read to the cent, and never rounded" {
   expect read_cents(each("", "-1", "1.005", "lots", "10000000.01")) is none
 }
 
+type Whole = Int where 0 <= it < 10_000_000
+type Digit = Int where 0 <= it <= 9
+type Digits = List<Digit> where it.size <= 4
+
+test "an amount is read as it's written, or refused if over two digits follow the point" (
+  whole: Whole,
+  digits: Digits,
+) {
+  fraction = digits + List.filled(each(0..4), Digit(0))
+  typed = "{whole}.{fraction.map(digit => "{digit}").join("")}{each("", " ")}"
+  if fraction.size > 2 {
+    expect read_cents(typed) is none
+  } else {
+    expect read_cents(typed)
+      == whole * 100 + (fraction.get(0) else 0) * 10 + (fraction.get(1) else 0)
+  }
+}
+
 test "a field's text is read back as it was written" (cents: Cents) {
   expect read_cents(field_text(cents)) == cents
 }
