@@ -1,7 +1,12 @@
 // The sums that help someone divide the total among the rooms. All amounts are in cents.
 import ../../share/terms { Cents, Money }
 
-pub fn read_cents(typed: Str) -> Cents? { Cents.of((try Money.read(typed.trim())).units) }
+// `Money.read` alone would take "1.200" for 1.20, though its writer may mean twelve hundred.
+pub fn read_cents(typed: Str) -> Cents? {
+  (_, fraction) = typed.cut('.')
+  if (fraction else "").bytes.count(byte => byte.is_digit()) > 2 { return none }
+  Cents.of((try Money.read(typed.trim())).units)
+}
 
 pub fn field_text(cents: Int) -> Text {
   if cents % 100 == 0 { "{cents / 100}" } else { Money.units(cents).text() }

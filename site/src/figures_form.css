@@ -11,3 +11,4 @@ form { max-width: none }
 .figure [type=range] { grid-column: 1 / -1; width: 100% }
 
 .balance { min-height: 2rem }
+.balance small { display: block }
