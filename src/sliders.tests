@@ -139,3 +139,12 @@ test "a figure goes back if the browser takes over a touch that had begun to sli
     expect typed(bo) == ["1300", "1200", "505"]
   })
 }
+
+test "on a phone the sliders span the form, and what it says of a wrong figure fits" {
+  play(() => {
+    bo = bos_phone(Household.full())
+    bo.type("Your figure for Attic", "1.200")
+    expect bo.bounding_box("Slider for Attic").width == bo.bounding_box(css("form")).width
+    expect not bo.overflows_horizontally(css("html, .card, .balance"))
+  })
+}

@@ -8,7 +8,7 @@ form { max-width: none }
 .figure [type=number] { min-width: 0; font-weight: 600; text-align: end; appearance: textfield }
 .figure [type=number]::placeholder { font-weight: 400 }
 .figure [type=number]::-webkit-inner-spin-button { display: none }
-.figure [type=range] { grid-column: 1 / -1; width: 100% }
 
 .balance { min-height: 2rem }
 .balance small { display: block }
+.balance .status { white-space: normal }

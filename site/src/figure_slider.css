@@ -1,0 +1,1 @@
+input { grid-column: 1 / -1; width: 100% }
