@@ -36,6 +36,7 @@ The figures:
 The confirmations, where "the method" includes whether the rents are rounded:
 - Only I can confirm for myself, and only with sealed figures in a full house. Sealing in a full house confirms too.
 - A confirmation is for the people and the method that my page showed. If the house has another method when it arrives, or other people, even under the same names, it's refused. Figures that arrive that way are sealed, but unconfirmed.
+- If someone is replaced or the method changes while my page is asking me to seal or confirm, I'm stopped and told, once, before any press confirms that, whichever of the app's buttons and links I use in between.
 - Every confirmation is withdrawn when anyone leaves or is removed, the method changes, or the figures are all cleared. Changing the method back restores none. Taking my figures back withdraws mine. Nobody else can withdraw it in any other way.
 
 Who may see and do what:
@@ -70,7 +71,8 @@ Nobody is in charge of the site as a whole, so there's no admin who could look i
 - Removing a housemate replaces the invitation link, so that they can't come back with the old one.
 - A confirmation that arrives late still counts if the house has the same people and method, even if someone has left and come back, or the method has changed and changed back.
 - New figures from a page that showed other people or another method also withdraw a confirmation that their sender had already given.
-- If someone is replaced or the method changes while a page is asking me to seal or confirm, my next press is stopped once, and I'm told to look again. That's so even if it has changed back. What I've typed stays.
+- The stopped press is my next that could confirm, even if that's in the last warning, and even if the house has changed back. What I've typed stays. A double click counts as one press. If the server refuses a confirmation for that change, that's the stop.
+- Someone counts as replaced once the house is full again without them, so sealing while their place is free isn't stopped.
 - If a house is waiting for me, it says "you", ahead of the others' names.
 - While a place is free, someone who has sealed is shown as yet to confirm, but the house doesn't say that it's waiting for them.
 - An address is shown in a house if its owner was told so before they set it up or joined it. Someone who joined before addresses were shown has none in that house, and the page says so.

@@ -30,8 +30,9 @@ pub table Method | label: Str {
   no_envy        | "No envy"
 }
 
-// By this, a page knows that a confirmation was refused because the house has another method.
+// By these, a page knows why a confirmation was refused.
 pub const other_method_code = "other_method"
+pub const other_people_code = "other_people"
 
 pub type HouseName = Text
   where not it.is_blank() and it.char_count() <= 60, "Name the house, in up to 60 characters."

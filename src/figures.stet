@@ -3,7 +3,7 @@
 import calls { Seen }
 import server/backend { Tx }
 import server/private_rows { Private }
-import ../share/terms { Cents, Method, Terms, other_method_code }
+import ../share/terms { Cents, Method, Terms, other_method_code, other_people_code }
 import ./access
 import ./assignment { is_square }
 import ./rounding { final_split }
@@ -92,7 +92,10 @@ export mutation confirm(
     fail calls.invalid(method_changed).with_code(other_method_code)
   }
 
-  if not house.has_just(shown_ids) { fail calls.invalid(people_changed) }
+  if not house.has_just(shown_ids) {
+    fail calls.invalid(people_changed).with_code(other_people_code)
+  }
+
   if not house.is_full() {
     fail calls.invalid("You can't confirm while a place is free.")
   }

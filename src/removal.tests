@@ -38,6 +38,9 @@ test "figures that are on their way when someone is removed are sealed, but unco
     wait(20s)
     expect home.who_has_answered() == ["Bo", "Mal"] and home.who_is_ready() == ["Mal"]
     bo.click("Confirm housemates and method")
+    expect bo.has_text(css("body"), "The people in the house have changed.")
+    expect home.who_is_ready() == ["Mal"]
+    bo.click("Confirm housemates and method")
     wait(20s)
     expect home.who_is_ready() == ["Bo", "Mal"]
   })

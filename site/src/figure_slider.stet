@@ -22,13 +22,11 @@ pub view FigureSlider(amount: Int, edit typed: Text, ...input) {
       @typed_before = @typed
       @grip = if event.touch or event.pen { :landed } else { :free }
     }
-    on.input={
-      match @grip {
-        :free | :holding(_) => set_figure(value)
-        :landed => @grip = :holding(value)
-        :scrolling => {}
-      }
-    }
+    on.input={match @grip {
+      :free | :holding(_) => set_figure(value)
+      :landed => @grip = :holding(value)
+      :scrolling => {}
+    }}
     on.pointerup={if @grip is :holding(cents) { set_figure(cents) } else { @grip = :free }}
     // The browser has taken the touch over, which it may do even after the slider has moved.
     on.pointercancel={

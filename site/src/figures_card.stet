@@ -6,33 +6,35 @@ import ../../share/terms { Cents }
 import ../../src/figures
 import ../../src/houses { HouseView }
 import ./amounts { money }
-import ./confirming { ConfirmationPrompt, MethodToConfirm, agreement_shown, warn_of_reveal }
+import ./confirming { ConfirmationPrompt, MethodToConfirm, agreement_shown }
 import ./figures_form { FiguresForm }
 import ./house_drawing { HouseDrawing }
 import ./housemates_card { PeopleToConfirm }
-import ./progress { is_full, is_last, is_ready, waiting_for }
+import ./progress { is_full, is_ready, waiting_for }
 
 pub view FiguresCard(house: HouseView) {
   var is_changing = false
+  live agreement = agreement_shown(house, is_form_open: house.own_figures is none or @is_changing)
 
-  <section class="card stack">
+  // A click gets here before the form that it sends.
+  <section class="card stack" role="presentation" on.click={@agreement.note_click(event.click_count)}>
     if house.own_figures is some(own) and not @is_changing {
-      if not is_ready(house) { <ConfirmationPrompt house={house}/> }
+      if not is_ready(house) {
+        <ConfirmationPrompt house={house} agreement={@agreement}/>
+      }
       <SealedFigures house={house} own={own} on.change={@is_changing = true}/>
     } else {
-      <FiguresPrompt house={house} on.close={@is_changing = false}/>
+      <FiguresPrompt house={house} agreement={@agreement} on.close={@is_changing = false}/>
     }
   </section>
 }
 
-view FiguresPrompt(house: HouseView, on.close) {
+view FiguresPrompt(house: HouseView, agreement: agreement_shown, on.close) {
   live terms = house.details.terms
   live decision = calls.deciding_on(@terms)
-  live agreement = agreement_shown(house, is_asking: true)
 
   fn seal(amounts: List<Cents>) {
-    shown = @agreement.at_press()
-    if is_last(house) and not await warn_of_reveal(house, "answer", "Seal and reveal") { return }
+    shown = await agreement.at_press("answer", "Seal and reveal") else return
     await Server.figures.seal(
       house.id,
       @decision.seen,

@@ -48,7 +48,9 @@ pub view FiguresForm(
       <p role="status">
         if not @is_readable {
           <span class="status danger">"Write each figure as an amount, such as 850 or 850.50"</span>
-          <small class="muted">"Use at most two digits after the point, and no mark between the thousands: 1200, not 1.200."</small>
+          <small class="muted">
+            "Use at most two digits after the point, and no mark between the thousands: 1200, not 1.200."
+          </small>
         } else if @left > 0 {
           <span class="status warning">"{money(@left, terms.currency)} still to place"</span>
         } else if @left < 0 {
