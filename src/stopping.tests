@@ -100,6 +100,25 @@ test "the second half of a double click doesn't get past the stop" {
   })
 }
 
+test "someone whose page wasn't asking is told of a replacement wherever they can confirm it" {
+  play(() => {
+    (home, notice) = (Household.full(), "A housemate left or was removed on Mar 1, 2027")
+    bo = home.open(home.bo)
+    expect not says(bo, notice)
+    bo.click("Seal my figures")
+    if each(false, true) { remove_cy(home) } else { home.cy.send(Server.housemates.leave(home.id)) }
+    _ = let_in_another_cy(home)
+    wait(3s)
+    expect says(bo, notice)
+    bo.reload()
+    bo.click("Change them")
+    expect says(bo, notice)
+    bo.click("Seal my figures")
+    bo.click("Change them")
+    expect home.who_is_ready() == ["Bo"] and not says(bo, notice)
+  })
+}
+
 // ## Any buttons, in any order
 
 table Button         | label: Str                      | may_confirm: Bool {
