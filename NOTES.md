@@ -36,6 +36,7 @@ The figures:
 The confirmations, where "the method" includes whether the rents are rounded:
 - Only I can confirm for myself, and only with sealed figures in a full house. Sealing in a full house confirms too.
 - A confirmation is for the people and the method that my page showed. If the house has another method when it arrives, or other people, even under the same names, it's refused. Figures that arrive that way are sealed, but unconfirmed.
+- No press of mine confirms a replaced housemate or a changed method until I've been told of it.
 - If someone is replaced or the method changes while my page is asking me to seal or confirm, I'm stopped and told, once, before any press confirms that, whichever of the app's buttons and links I use in between.
 - Every confirmation is withdrawn when anyone leaves or is removed, the method changes, or the figures are all cleared. Changing the method back restores none. Taking my figures back withdraws mine. Nobody else can withdraw it in any other way.
 
@@ -65,7 +66,7 @@ Nobody is in charge of the site as a whole, so there's no admin who could look i
 - If several assignments tie, the one whose lowest figure is highest wins, counting each person's figure for the room that they'd get. It goes by figures and not by rents, so that an odd cent never decides a room. If that ties too, the first to join gets the earliest-listed room that any of those assignments gives them, then the second, and so on.
 - If the surplus doesn't divide evenly, those who joined last each get one cent more off.
 - Changing the rent, the currency or anything about the rooms clears everyone's figures. Renaming the house or changing its method doesn't. The host is warned of what an edit clears or withdraws.
-- Once a house's method has been changed, anyone who isn't ready is told when that last happened, wherever they seal or confirm. That includes someone who joined later, or has to confirm again for another reason.
+- Once a house's method has been changed, anyone who isn't ready is told when that last happened, wherever they seal or confirm. So it is once someone has left or been removed, and the house is full again. That includes someone who joined later, or has to confirm again for another reason.
 - The host can't leave fewer rooms than there are housemates.
 - Someone who leaves or is removed loses their figures. The others keep theirs.
 - Removing a housemate replaces the invitation link, so that they can't come back with the old one.

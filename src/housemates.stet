@@ -52,7 +52,7 @@ export mutation replace_link(edit db: State, edit tx: Tx, id: Text) {
 
 export mutation leave(edit db: State, edit tx: Tx, id: Text) {
   house = access.house(db, tx.user_id, id, :leave)
-  save_without(edit db, id, house, tx.user_id)
+  save_without(edit db, id, house, tx.user_id, tx.now)
 }
 
 // This replaces the link too, or they could come straight back.
@@ -64,11 +64,11 @@ export mutation remove(edit db: State, edit tx: Tx, id: Text, user_id: Text) {
   house = access.house(db, tx.user_id, id, :manage)
   if user_id == house.host_id() { fail calls.invalid("The host can't be removed.") }
   if not house.housemates.has(user_id) { fail calls.not_found("They've already left the house.") }
-  save_without(edit db, id, House { ..house, invitation_code: tx.new_id() }, user_id)
+  save_without(edit db, id, House { ..house, invitation_code: tx.new_id() }, user_id, tx.now)
 }
 
 // The others keep their figures, but will have to confirm whoever takes the place.
-fn save_without(edit db: State, id: Str, house: House, user_id: Str) {
+fn save_without(edit db: State, id: Str, house: House, user_id: Str, now: Moment) {
   db.answers.remove((id, user_id))
   db.addresses.remove((id, user_id))
   _ = db.confirmations.remove_range(:under(id))
@@ -78,7 +78,7 @@ fn save_without(edit db: State, id: Str, house: House, user_id: Str) {
   prove house.housemates.filter(other => staying.has(other)) == staying
   prove staying.filter(other => not house.housemates.has(other)).is_empty()
   prove if are_distinct(house.housemates) { are_distinct(staying) }
-  db.houses.put(id, House { ..house, housemates: staying })
+  db.houses.put(id, House { ..house, housemates: staying, someone_left_at: now })
 }
 
 spec fn are_distinct(ids: [Text]) -> Bool {

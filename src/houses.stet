@@ -36,6 +36,7 @@ pub data HouseView {
   details: Details,
   terms_changed_at: Moment?,
   method_changed_at: Moment?,
+  someone_left_at: Moment?,
   housemates: List<Housemate>,
   may_manage: Bool,
   may_leave: Bool,
@@ -97,6 +98,7 @@ export query one(user: User, db: State, id: Text) -> HouseView {
     details: house.details,
     terms_changed_at: house.terms_changed_at,
     method_changed_at: house.method_changed_at,
+    someone_left_at: house.someone_left_at,
     housemates,
     may_manage,
     may_leave: access.may(db, user.id, id, :leave),

@@ -22,6 +22,7 @@ pub data House {
   invitation_code: Text,
   terms_changed_at: Moment? = none,
   method_changed_at: Moment? = none,
+  someone_left_at: Moment? = none,  // or was removed
 } where 1 <= housemates.size <= details.terms.rooms.size
 
 pub House is store.Row { removed = ["last_removal_at"] }

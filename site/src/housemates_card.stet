@@ -2,11 +2,12 @@
 import avatar { Avatar }
 import browser { window }
 import icons { Icon }
+import locale
 import widgets/dialog
 import ../../src/housemates
 import ../../src/houses { Housemate, HouseView }
 import ./layout { copy_text }
-import ./progress { waiting_for }
+import ./progress { is_ready, waiting_for }
 
 pub view HousematesCard(house: HouseView) {
   <section class="card stack">
@@ -65,6 +66,11 @@ view HousemateRow(house: HouseView, person: Housemate) {
 pub view PeopleToConfirm(house: HouseView, children: view()) {
   <div class="stack to-confirm">
     <p>children() " Anyone can take any name, so check their email addresses."</p>
+    if not is_ready(house) and house.someone_left_at is some(moment) {
+      <p class="alert warning">
+        "A housemate left or was removed on {locale.date_time(moment)}, so someone else may have their place."
+      </p>
+    }
     <ul class="list">
       for person in house.housemates {
         <li><Avatar name={person.name}/><div><Identity person={person}/></div></li>
