@@ -102,6 +102,15 @@ pub fn Household.sealing(self, dollars: [Int]) -> ExportCall<()> {
   )
 }
 
+// The calls that `person`'s page would make now, whatever they've sealed or taken back before.
+pub fn Household.sealing_by(self, _person: TestClient, dollars: [Int]) -> ExportCall<()> {
+  @sealing(dollars)
+}
+
+pub fn Household.taking_back(self, _person: TestClient) -> ExportCall<()> {
+  Server.figures.take_back(@id)
+}
+
 // The call that confirms the people and the method that the house has now.
 pub fn Household.confirming(self) -> ExportCall<()> {
   Server.figures.confirm(@id, ids_in(@ann, @id), @method(), shown_rounded: @is_rounded())

@@ -1,8 +1,12 @@
 // A request that was held up never undoes what its sender has done since.
+import calls { Edit, ExportCall }
+import tasks
 import test_tabs { BrowserTab, css }
-import server/scenarios { becomes_true, wait }
+import server/scenarios { becomes_true, kill, start, wait }
 import ../share/terms { Cents }
-import ./household { Household, uneven_figures }
+import ./household { Household, elm_street, uneven_figures }
+import ./housemates
+import ./houses
 import ./main { play }
 
 with scenarios
@@ -81,5 +85,97 @@ test "one device changes the figures again and again with no stop, even if a rep
     wait(1m)
     expect home.seen_by(home.bo).own_figures == some([120_000, 80_000, 100_000])
     expect not phone.has_text(css("body"), overtaken) and home.who_is_ready() == ["Ann", "Bo"]
+  })
+}
+
+test "of two devices that act at once, just one is heeded" {
+  play(() => {
+    home = awaiting_bo()
+    home.bo.send(home.sealing([1000, 1000, 1000]))
+    racers = [home.sealing_by(home.bo, [3000, 0, 0]), home.taking_back(home.bo)]
+    simulate(only: [], () => {
+      statuses = tasks.map_index(2, i => home.bo.post_call(racers[i]).status())
+      expect statuses
+        == if home.seen_by(home.bo).own_figures is none { [400, 200] } else { [200, 400] }
+    })
+  })
+}
+
+// ## Requests in any order
+
+// Bo's first two are requests that set out. `arrive` picks one of those that are on their way.
+type Step =
+  | seal
+  | take_back
+  | arrive(u8)
+  | leave_and_return
+  | change_rent_and_back
+  | restart
+  | ann_seals
+
+type Steps = List<Step> where it.size <= 16
+
+// `heeded_before` is how many of Bo's requests had been carried out when he made it.
+data Request { call: ExportCall<()>, figures: List<Cents>?, heeded_before: Int }
+
+test "a request is carried out just if no other of Bo's has been since he made it" (steps: Steps) {
+  set_time_limit(5m)
+  play(() => {
+    home = Household.full()
+    var on_their_way = List<Request>(), heeded = 0
+    var sealed: List<Cents>? = none
+
+    // Two stay on their way for as long as chance leaves them, and in the end everything arrives.
+    all_steps = [Step.seal, :take_back] + steps + List.filled(steps.size + 2, Step.arrive(1))
+    for number, step in all_steps {
+      match step {
+        :seal => {
+          dollars = [number, 3000 - number, 0]
+          figures = dollars.map(amount => Cents(amount * 100))
+          on_their_way.push(Request {
+            call: home.sealing_by(home.bo, dollars),
+            figures,
+            heeded_before: heeded,
+          })
+        }
+        :take_back => on_their_way.push(Request {
+          call: home.taking_back(home.bo),
+          figures: none,
+          heeded_before: heeded,
+        })
+        :arrive(choice) => {
+          if on_their_way.is_empty() { continue }
+          request = on_their_way.remove(Int(choice) % on_their_way.size)
+          before = home.seen_by(home.bo)
+          if request.heeded_before == heeded {
+            home.bo.send(request.call)
+            heeded += 1
+            sealed = request.figures
+          } else {
+            expect home.bo.send(request.call) fails e and e.message.starts_with(overtaken)
+            expect home.seen_by(home.bo) == before
+          }
+        }
+        :leave_and_return => {
+          home.bo.send(Server.housemates.leave(home.id))
+          _ = home.bo.send(Server.housemates.join(home.code))
+          sealed = none
+        }
+        :change_rent_and_back => {
+          var dearer = elm_street()
+          dearer.terms.total = 3100
+          _ = home.ann.send(Server.houses.update(home.id, Edit.of(elm_street(), dearer)))
+          _ = home.ann.send(Server.houses.update(home.id, Edit.of(dearer, elm_street())))
+          sealed = none
+        }
+        :restart => {
+          kill()
+          start([])
+        }
+        :ann_seals => home.ann.send(home.sealing_by(home.ann, [1000, 1000, 1000]))
+      }
+
+      expect home.seen_by(home.bo).own_figures == sealed
+    }
   })
 }
