@@ -29,6 +29,7 @@ The figures:
 - Until the reveal, nobody else can learn anything about my figures but that I've given them. That includes the host.
 - Nobody else learns my figures unless I myself confirmed exactly the people who are in the house at the reveal, whatever the order of joining, leaving, removing and answering.
 - A house is revealed as soon as it's full and has everyone's figures and confirmations, and no sooner. The result is made from just those figures.
+- My rent is set by the figures that I last chose to seal. A sealing or a taking back is refused if I've sealed or taken back since, unseen by the page that sent it. It changes nothing, and that page says why.
 - A touch that scrolls the page changes no figure, wherever it starts.
 - My figures are never used for a rent or for rooms other than the ones that I saw.
 - After the reveal nothing changes: not a figure, a rent, a room, the method or who is in the house.
@@ -68,7 +69,8 @@ Nobody is in charge of the site as a whole, so there's no admin who could look i
 - Changing the rent, the currency or anything about the rooms clears everyone's figures. Renaming the house or changing its method doesn't. The host is warned of what an edit clears or withdraws.
 - Once a house's method has been changed, anyone who isn't ready is told when that last happened, wherever they seal or confirm. So it is once someone has left or been removed, and the house is full again. That includes someone who joined later, or has to confirm again for another reason.
 - The host can't leave fewer rooms than there are housemates.
-- Someone who leaves or is removed loses their figures. The others keep theirs.
+- Someone who leaves or is removed loses their figures. The others keep theirs. The house keeps a count of their sealings until it's deleted, so that an old request is still refused if they come back.
+- Of two requests of mine from pages that hadn't seen each other's, the first to arrive counts. "Change them" is off while "Take them back" is on its way.
 - Removing a housemate replaces the invitation link, so that they can't come back with the old one.
 - A confirmation that arrives late still counts if the house has the same people and method, even if someone has left and come back, or the method has changed and changed back.
 - New figures from a page that showed other people or another method also withdraw a confirmation that their sender had already given.

@@ -84,7 +84,7 @@ test "nobody can tell what Bo's figures are before the reveal, not even the host
     home.ann.send(home.sealing([1150, 1000, 850]))
     _ = home.seen_by(home.ann)
     for person in outsiders { _ = person.post_call(home.confirming()) }
-    home.ann.send(Server.figures.take_back(home.id))
+    home.ann.send(home.taking_back(home.ann))
     reset_passwords(outsiders)
   })
 }
@@ -119,7 +119,7 @@ test "nor can anyone who has the link while a place is free, whatever they and t
     home.cy.send(Server.housemates.leave(home.id))
 
     // Everyone who is in the house has now answered, but a room has nobody.
-    home.ann.send(home.sealing([1150, 1000, 850]))
+    home.ann.send(home.sealing_by(home.ann, [1150, 1000, 850]))
     renamed = Details { ..elm_street(), name: "Oak Lane" }
     _ = home.ann.send(Server.houses.update(home.id, Edit.of(elm_street(), renamed)))
     home.ann.send(Server.housemates.replace_link(home.id))
@@ -190,7 +190,7 @@ test "a stranger who knows a house's id can do nothing with it, before or after 
       mal.post_call(Server.housemates.replace_link(home.id)),
       mal.post_call(home.sealing([1000, 1000, 1000])),
       mal.post_call(home.confirming()),
-      mal.post_call(Server.figures.take_back(home.id)),
+      mal.post_call(Server.figures.take_back(home.id, 0)),
     ]
     expect replies.all(reply => reply.status() == 404) and home.seen_by(home.ann) == before
   })

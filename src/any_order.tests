@@ -39,6 +39,7 @@ data Model {
   earlier_pages: List<Page> = [],  // latest first
   sealed: Set<Person> = Set(),
   confirmed: Set<Person> = Set(),
+  changers: List<Person> = [],  // who made each sealing and taking back
 }
 
 fn Model.is_revealed(self) -> Bool { @confirmed.size == 3 }
@@ -74,6 +75,7 @@ fn Model.apply(edit self, step: Step) -> Bool {
       @confirmed = Set()
     }
     :seal => {
+      @changers.push(person)
       @sealed.add(person)
       if may_confirm { @confirmed.add(person) } else { @confirmed.swap_remove(person) }
     }
@@ -82,6 +84,7 @@ fn Model.apply(edit self, step: Step) -> Bool {
       @confirmed.add(person)
     }
     :take_back => {
+      @changers.push(person)
       @sealed.swap_remove(person)
       @confirmed.swap_remove(person)
     }
@@ -135,7 +138,7 @@ fn RealHouse.new() -> RealHouse {
   }
 }
 
-fn RealHouse.send(self, step: Step, shown: Page) -> Reply {
+fn RealHouse.send(self, step: Step, shown: Page, revision: Int) -> Reply {
   client = @clients[Int(step.person)]
   shown_ids = shown.people.map(person => @user_ids[Int(person)])
   match step.deed {
@@ -146,6 +149,7 @@ fn RealHouse.send(self, step: Step, shown: Page) -> Reply {
       Server.figures.seal(
         @id,
         Seen.of(@details.terms),
+        revision,
         shown_ids,
         shown.method,
         [300_000, 0, 0],
@@ -155,7 +159,7 @@ fn RealHouse.send(self, step: Step, shown: Page) -> Reply {
     :confirm => client.post_call(
       Server.figures.confirm(@id, shown_ids, shown.method, shown_rounded: shown.is_rounded)
     )
-    :take_back => client.post_call(Server.figures.take_back(@id))
+    :take_back => client.post_call(Server.figures.take_back(@id, revision))
     :change_rooms | :change_method | :change_rounding | :rename => {
       var edited = copy @details
       match step.deed {
@@ -191,7 +195,8 @@ test "a house is revealed just when all have confirmed its people and method" (
       + everyone_does(:confirm)
       + everyone_does(:seal)
     for step in steps {
-      status = real.send(step, model.shown(step.lag)).status()
+      status = real.send(step, model.shown(step.lag), model.changers.count(it => it == step.person))
+        .status()
       expect if model.apply(step) { status == 200 } else { status is 400 | 403 | 404 }
 
       house = real.clients[0].send(Server.houses.one(real.id))

@@ -5,7 +5,6 @@ import test_tabs { css }
 import server/scenarios { becomes_true, wait }
 import ../share/terms { Details }
 import ./account { joined, joined_as }
-import ./figures
 import ./household { Household, code_of, elm_street }
 import ./housemates
 import ./houses
@@ -198,7 +197,7 @@ test "a confirmation doesn't count for a namesake who has just taken a place" wi
     if is_free_place_shown { wait(2s) }
     _ = false_cy.send(Server.housemates.join(home.code))
     false_cy.send(home.sealing(cy_says))
-    home.ann.send(home.sealing(ann_says))
+    home.ann.send(home.sealing_by(home.ann, ann_says))
     wait(2s)
     match timing {
       // The warning goes if the page shows a free place.
@@ -229,7 +228,7 @@ test "a confirmation outlasts a new name or link, but not its figures or a house
     _ = home.ann.send(Server.houses.update(home.id, Edit.of(elm_street(), renamed)))
     home.ann.send(Server.housemates.replace_link(home.id))
     expect home.who_is_ready() == ["Ann", "Bo"]
-    home.bo.send(Server.figures.take_back(home.id))
+    home.bo.send(home.taking_back(home.bo))
     expect home.who_is_ready() == ["Ann"]
     home.cy.send(Server.housemates.leave(home.id))
     _ = home.cy.send(Server.housemates.join(code_of(home.ann, home.id)))

@@ -123,3 +123,12 @@ test "such a house can turn rounding on" {
     expect home.rooms_and_rents(home.bo) == to_the_dollar
   })
 }
+
+test "figures from before sealings were counted can be changed, and then not by an older request" {
+  play_on_earlier_data(before_rounding, (home, _) => {
+    late = home.taking_back(home.bo)
+    home.bo.send(home.sealing_by(home.bo, [500, 1250, 1250]))
+    expect home.bo.send(late) fails e and e.message.contains("sealed or taken back")
+    expect home.who_is_ready() == ["Ann", "Bo"]
+  })
+}

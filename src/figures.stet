@@ -14,18 +14,22 @@ const terms_changed = "The host has changed the rent or the rooms. Look again be
 const people_changed = "The people in the house have changed. Look again before you confirm."
 const method_changed = "The method has changed. Look again before you confirm."
 
-// `seen` is what the figures were meant for. They replace any earlier ones, and are confirmed if
-// `shown_ids`, the people on the sender's page, are the full house, and `shown_method` and
-// `shown_rounded` are its own. A page from before there was rounding doesn't send the last.
+const overtaken =
+  "You've sealed or taken back your figures since this page last saw them, so this changed nothing."
+
+// `seen` is what the figures were meant for. They replace those of `shown_revision`, and are
+// confirmed if `shown_ids`, the people on the sender's page, are the full house, and `shown_method`
+// and `shown_rounded` are its own.
 export mutation seal(
   edit db: State,
   edit tx: Tx,
   id: Text,
   seen: Seen<Terms>,
+  shown_revision: Int,
   shown_ids: List<Text>,
   shown_method: Method,
   figures: List<Cents>,
-  shown_rounded: Bool = false,
+  shown_rounded: Bool,
 ) {
   // It's refused only for a reason that NOTES.md gives, and always for those.
   claim succeeds
@@ -33,11 +37,15 @@ export mutation seal(
       and saved.housemates.has(tx.user_id)
       and (old db).outcomes.get(id) is none
       and seen.value == saved.details.terms
+      and shown_revision == (old db).revision(id, tx.user_id)
       and figures.size == saved.details.terms.rooms.size
       and figures.sum() == saved.details.terms.total.units)
 
   // What's sealed is what was sent.
   claim if succeeds { access.own_figures(db, tx.user_id, id) == figures }
+
+  // Any other request from a page that showed the same is then out of date.
+  claim if succeeds { db.revision(id, tx.user_id) == shown_revision + 1 }
 
   // It confirms just when its sender was shown the full house and its method.
   claim if succeeds and db.houses.get(id) is some(saved) {
@@ -54,6 +62,7 @@ export mutation seal(
     fail calls.invalid("Give a figure for each room, so that they add up to the total rent.")
   }
 
+  count_change(edit db, id, tx.user_id, shown_revision)
   db.answers.put((id, tx.user_id), Private(tx.user_id, Answer { figures }))
   prove if has_valid_answers(old db) { has_valid_answers(db) }  // which the reveal relies on
   if house.is_full()
@@ -66,7 +75,8 @@ export mutation seal(
 }
 
 // Agrees to open one's sealed figures to `shown_ids`, the people on the sender's page, and to have
-// one's rent set by `shown_method`, and rounded if `shown_rounded`.
+// one's rent set by `shown_method`, and rounded if `shown_rounded`. A page from before there was
+// rounding doesn't send that.
 export mutation confirm(
   edit db: State,
   edit tx: Tx,
@@ -125,16 +135,25 @@ fn save_confirmation(edit db: State, tx: Tx, id: Str, house: House) {
   db.outcomes.insert(id, Outcome { figures: everyones, split: shares, revealed_at: tx.now })
 }
 
-export mutation take_back(edit db: State, edit tx: Tx, id: Text) {
+export mutation take_back(edit db: State, edit tx: Tx, id: Text, shown_revision: Int) {
   claim succeeds
     == ((old db).houses.get(id) is some(saved)
       and saved.housemates.has(tx.user_id)
-      and (old db).outcomes.get(id) is none)
+      and (old db).outcomes.get(id) is none
+      and shown_revision == (old db).revision(id, tx.user_id))
+  claim if succeeds { db.revision(id, tx.user_id) == shown_revision + 1 }
   claim if succeeds {
     db.answers.get((id, tx.user_id)) is none and not db.has_confirmed(id, tx.user_id)
   }
 
   _ = access.house(db, tx.user_id, id, :answer)
+  count_change(edit db, id, tx.user_id, shown_revision)
   db.answers.remove((id, tx.user_id))
   db.confirmations.remove((id, tx.user_id))
+}
+
+// Refuses a sealing or a taking back if its page hadn't seen its sender's last.
+fn count_change(edit db: State, id: Str, user_id: Str, shown_revision: Int) {
+  if shown_revision != db.revision(id, user_id) { fail calls.invalid(overtaken) }
+  db.revisions.put((id, user_id), shown_revision + 1)
 }

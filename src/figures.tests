@@ -13,9 +13,9 @@ test "a housemate gives their figures, changes them and takes them back" {
     home = Household.full()
     home.bo.send(home.sealing(bos_figures))
     expect home.who_has_answered() == ["Bo"] and home.seen_by(home.ann).own_figures is none
-    home.bo.send(home.sealing([0, 0, 3000]))
+    home.bo.send(home.sealing_by(home.bo, [0, 0, 3000]))
     expect home.seen_by(home.bo).own_figures == some([0, 0, 300_000])
-    home.bo.send(Server.figures.take_back(home.id))
+    home.bo.send(home.taking_back(home.bo))
     expect home.who_has_answered().is_empty()
   })
 }
@@ -45,7 +45,8 @@ test "a figure below zero is refused, even if they all make the total" {
         + home.id
         + `", "seen": `
         + terms_as_json
-        + `, "shown_ids": [], "shown_method": "equal_gain", "figures": `
+        + `, "shown_revision": 0, "shown_ids": [], "shown_method": "equal_gain"`
+        + `, "shown_rounded": false, "figures": `
         + figures
         + "}"
       expect home.bo.post("/_calls/figures/seal", body).status() == status

@@ -47,11 +47,13 @@ pub fn ids_in(person: TestClient, id: Str) -> List<Text> {
 
 // Seals these figures as such a page would.
 pub fn seal_in(person: TestClient, id: Str, cents: List<Cents>) {
-  shown = person.send(Server.houses.one(id)).details
+  house = person.send(Server.houses.one(id))
+  shown = house.details
   person.send(
     Server.figures.seal(
       id,
       Seen.of(shown.terms),
+      house.own_revision,
       ids_in(person, id),
       shown.method,
       cents,
@@ -90,11 +92,12 @@ pub fn Household.set_rounding(self, is_rounded: Bool) {
 
 pub fn Household.open(self, person: TestClient) -> BrowserTab { person.open_tab("/houses/{@id}") }
 
-// The call that seals these figures, which are in dollars, if nobody has been removed.
-pub fn Household.sealing(self, dollars: [Int]) -> ExportCall<()> {
+// The call that seals these figures, which are in dollars. By default it's for someone's first.
+pub fn Household.sealing(self, dollars: [Int], revision: Int = 0) -> ExportCall<()> {
   Server.figures.seal(
     @id,
     Seen.of(elm_street().terms),
+    revision,
     ids_in(@ann, @id),
     @method(),
     dollars.map(amount => Cents(amount * 100)),
@@ -103,12 +106,12 @@ pub fn Household.sealing(self, dollars: [Int]) -> ExportCall<()> {
 }
 
 // The calls that `person`'s page would make now, whatever they've sealed or taken back before.
-pub fn Household.sealing_by(self, _person: TestClient, dollars: [Int]) -> ExportCall<()> {
-  @sealing(dollars)
+pub fn Household.sealing_by(self, person: TestClient, dollars: [Int]) -> ExportCall<()> {
+  @sealing(dollars, revision: @seen_by(person).own_revision)
 }
 
-pub fn Household.taking_back(self, _person: TestClient) -> ExportCall<()> {
-  Server.figures.take_back(@id)
+pub fn Household.taking_back(self, person: TestClient) -> ExportCall<()> {
+  Server.figures.take_back(@id, @seen_by(person).own_revision)
 }
 
 // The call that confirms the people and the method that the house has now.

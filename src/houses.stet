@@ -42,6 +42,7 @@ pub data HouseView {
   may_leave: Bool,
   invitation_code: Text?,
   own_figures: List<Cents>?,
+  own_revision: Int,
   outcome: OutcomeView?,
 }
 
@@ -65,6 +66,7 @@ export query one(user: User, db: State, id: Text) -> HouseView {
     result.id == id
       and result.details == saved.details
       and result.own_figures == access.own_figures(db, user.id, id)
+      and result.own_revision == db.revision(id, user.id)
       and are_shown(db, user, id, saved.housemates, result.housemates)
   }
 
@@ -104,6 +106,7 @@ export query one(user: User, db: State, id: Text) -> HouseView {
     may_leave: access.may(db, user.id, id, :leave),
     invitation_code: if may_manage { house.invitation_code } else { none },
     own_figures: access.own_figures(db, user.id, id),
+    own_revision: db.revision(id, user.id),
     outcome: db.outcomes.get(id).map(outcome => describe(outcome, housemates)),
   }
 }
@@ -237,6 +240,7 @@ export mutation delete(edit db: State, edit tx: Tx, id: Text) {
   _ = db.answers.remove_range(:under(id))
   _ = db.confirmations.remove_range(:under(id))
   _ = db.addresses.remove_range(:under(id))
+  _ = db.revisions.remove_range(:under(id))
   db.houses.remove(id)
 }
 

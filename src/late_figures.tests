@@ -88,6 +88,19 @@ test "one device changes the figures again and again with no stop, even if a rep
   })
 }
 
+test "new figures wait for a taking back that's on its way from the same page" with test_tabs {
+  play(() => {
+    home = Household.awaiting_cy()
+    phone = device(home, "phone")
+    phone.set_network(:late_request(1s))
+    phone.click("Take them back")
+    expect phone.is_disabled("Change them")
+    wait(5s)
+    seal_on(phone, [500, 1250, 1250])
+    expect home.seen_by(home.bo).own_figures == some([50_000, 125_000, 125_000])
+  })
+}
+
 test "of two devices that act at once, just one is heeded" {
   play(() => {
     home = awaiting_bo()

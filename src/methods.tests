@@ -198,8 +198,8 @@ fn awaiting_bos_confirmation() -> Household {
 }
 
 fn others_seal(home: Household) {
-  home.ann.send(home.sealing(envious_figures[0]))
-  home.cy.send(home.sealing(envious_figures[2]))
+  home.ann.send(home.sealing_by(home.ann, envious_figures[0]))
+  home.cy.send(home.sealing_by(home.cy, envious_figures[2]))
 }
 
 // When a change of method comes, as Bo confirms.

@@ -1,7 +1,6 @@
 // The reveal, as the server sees it.
 import tasks
 import server/scenarios { kill, start }
-import ./figures
 import ./household { Household, anns_figures, bos_figures, cys_figures }
 import ./housemates
 import ./main { play }
@@ -38,7 +37,7 @@ test "every change is refused after the reveal" {
     changes = [
       home.sealing([3000, 0, 0]),
       home.confirming(),
-      Server.figures.take_back(home.id),
+      home.taking_back(home.bo),
       Server.housemates.leave(home.id),
       Server.housemates.remove(home.id, shown.housemates[1].id),
       Server.housemates.replace_link(home.id),
@@ -67,7 +66,7 @@ test "everyone answers at once" {
 test "figures that are taken back as the last answer comes are either withdrawn or revealed" {
   play(() => {
     home = Household.awaiting_cy()
-    racers = [(home.bo, Server.figures.take_back(home.id)), (home.cy, home.sealing(cys_figures))]
+    racers = [(home.bo, home.taking_back(home.bo)), (home.cy, home.sealing(cys_figures))]
     simulate(only: [], () => {
       replies = tasks.map_index(2, i => racers[i].0.post_call(racers[i].1))
       shown = home.rooms_and_rents(home.ann)

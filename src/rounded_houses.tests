@@ -26,7 +26,8 @@ test "the rents are rounded just if the house asks for it, under either method" 
 test "turning rounding on keeps the figures, and everyone has to confirm it" {
   play(() => {
     home = Household.under(:equal_gain, uneven_figures[..2])
-    (late_figures, late_confirmation) = (home.sealing(uneven_figures[1]), home.confirming())
+    (late_figures, late_confirmation) =
+      (home.sealing_by(home.bo, uneven_figures[1]), home.confirming())
     expect home.bo.send(home.setting_rounding(true)) fails e and e.kind is :forbidden
     home.set_rounding(true)
     expect home.who_has_answered() == ["Ann", "Bo"] and home.who_is_ready().is_empty()

@@ -32,7 +32,8 @@ pub fn people_join_by_themselves(before: State, after: State, user_id: Str) -> B
   })
 }
 
-// Every other row but a name belongs to a house, so this limits all that an account can save.
+// Every other row but a name belongs to a house, so this limits all that an account can save, apart
+// from a count in each house that it has left.
 pub fn nobody_enters_too_many(before: State, after: State) -> Bool {
   after.houses.all_changes(before.houses, (_, old_house, new_house) => {
     now = new_house else return true
@@ -135,6 +136,29 @@ pub fn figures_are_not_lost(before: State, after: State, user_id: Str) -> Bool {
       (before.houses.get(house_id), after.houses.get(house_id)) else return true
     now.details.terms != was.details.terms or not now.housemates.has(owner_id)
   })
+}
+
+// So once a page's count is out of date, it's never right again.
+pub fn revisions_only_go_forward(before: State, after: State, user_id: Str) -> Bool {
+  are_counted = after.answers.all_changes(before.answers, (key, _, new_answer) => {
+    (house_id, owner_id) = key
+    is_taken_back = before.houses.get(house_id) is some(was)
+      and after.houses.get(house_id) is some(now)
+      and now.details.terms == was.details.terms
+      and now.housemates.has(owner_id)
+    (new_answer is none and not is_taken_back)
+      or after.revision(house_id, owner_id) > before.revision(house_id, owner_id)
+  })
+
+  go_up = after.revisions.all_changes(before.revisions, (key, old_count, new_count) => {
+    (house_id, owner_id) = key
+    match new_count {
+      some(count) => owner_id == user_id and count > (old_count else 0)
+      none => not after.houses.has(house_id)
+    }
+  })
+
+  are_counted and go_up
 }
 
 pub fn only_own_confirmation(before: State, after: State, user_id: Str) -> Bool {

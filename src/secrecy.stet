@@ -17,10 +17,11 @@ pub data Secret { house_id: Text, owner_id: Text }
 // Others may know that the answer has been given, so it's in both worlds or in neither.
 pub spec fn differ_only_in(secret: Secret, db: State, other: State) -> Bool {
   // A new table has to be listed here.
-  State { names, houses: homes, answers, confirmations, addresses, outcomes } = db
+  State { names, houses: homes, answers, confirmations, addresses, revisions, outcomes } = db
   identical(names, other.names)
     and identical(homes, other.houses)
     and identical(confirmations, other.confirmations)
+    and identical(revisions, other.revisions)
     and identical(addresses, other.addresses)
     and identical(outcomes, other.outcomes)
     and every key: (Text, Text) {
@@ -47,10 +48,11 @@ pub fn any_figures_will_do(edit db: State, secret: Secret, answer: Answer) -> Pr
 // Anyone who isn't in a house can't learn any of its figures, their copy in the result, or its
 // addresses. So here the worlds may differ in all of those, and in the address of anyone who left.
 pub spec fn differ_only_outside(viewer_id: Text?, db: State, other: State) -> Bool {
-  State { names, houses: homes, answers, confirmations, addresses, outcomes } = db
+  State { names, houses: homes, answers, confirmations, addresses, revisions, outcomes } = db
   identical(names, other.names)
     and identical(homes, other.houses)
     and identical(confirmations, other.confirmations)
+    and identical(revisions, other.revisions)
     and every id: Text {
       (outcomes.row(id) is none) == (other.outcomes.row(id) is none)
     }
@@ -260,17 +262,22 @@ pub fn remove_tells_nothing(edit worlds: Worlds, id: Text, user_id: Text) -> Pro
   is_alike
 }
 
-pub fn take_back_tells_nothing(edit worlds: Worlds, id: Text) -> ProofOnly<Bool> fails nothing {
+pub fn take_back_tells_nothing(
+  edit worlds: Worlds,
+  id: Text,
+  shown_revision: Int,
+) -> ProofOnly<Bool> fails nothing {
   proved require worlds.start_alike()
   claim result
 
-  worlds.change_alike((edit db, edit tx) => figures.take_back(edit db, edit tx, id))
+  worlds.change_alike((edit db, edit tx) => figures.take_back(edit db, edit tx, id, shown_revision))
 }
 
 pub fn seal_tells_nothing(
   edit worlds: Worlds,
   id: Text,
   seen: Seen<Terms>,
+  shown_revision: Int,
   shown_ids: List<Text>,
   shown_method: Method,
   amounts: List<Cents>,
@@ -285,12 +292,19 @@ pub fn seal_tells_nothing(
       edit tx,
       id,
       seen,
+      shown_revision,
       shown_ids,
       shown_method,
       amounts,
       shown_rounded: shown_rounded,
     )
   )
+
+  prove every key: (Text, Text) {
+    identical(worlds.db.revisions.row(key), worlds.other.revisions.row(key))
+  }
+
+  prove identical(worlds.db.revisions, worlds.other.revisions)
 
   // If this reveals some other house, it does so in both worlds, with the same result.
   prove if id != worlds.secret.house_id {

@@ -95,6 +95,9 @@ pub type State {
   pub confirmations: store.Table<(Text, Text), Confirmation> = store.Table(),
   pub addresses: store.Table<(Text, Text), Private<Text>> = store.Table(),
 
+  // By the same. A row outlasts its owner's figures and their stay, since a request may too.
+  pub revisions: store.Table<(Text, Text), Int> = store.Table(),
+
   pub outcomes: store.Table<Text, Outcome> = store.Table(),  // by house id
 }
 
@@ -104,6 +107,14 @@ pub fn State.has_answered(self, house_id: Str, user_id: Str) -> Bool {
   claim result == (@answers.get((house_id, user_id)) is not none)
 
   @answers.has((house_id, user_id))
+}
+
+// How many times someone has sealed or taken back their figures in a house. A page sends the count
+// that it last saw, by which a request that has been overtaken is known.
+pub fn State.revision(self, house_id: Str, user_id: Str) -> Int {
+  claim result == (@revisions.get((house_id, user_id)) else 0)
+
+  @revisions.get((house_id, user_id)) else 0
 }
 
 // A confirmation counts only for the people and the method that it names.
@@ -153,7 +164,15 @@ pub State is saved_state.Stored {
   // This runs after every change, whichever mutation made it. If a rule is broken, nothing is
   // saved.
   fn rules(before: State, after: State, edit tx: saved_state.Tx) {
-    State { names, houses: _, answers: _, confirmations: _, addresses: _, outcomes: _ } = after
+    State {
+      names,
+      houses: _,
+      answers: _,
+      confirmations: _,
+      addresses: _,
+      revisions: _,
+      outcomes: _,
+    } = after
 
     only_own_name = names.all_changes(before.names, (user_id, _, _) => user_id == tx.user_id)
     tx.guard_rule("nobody can set someone else's name", only_own_name)
@@ -267,6 +286,12 @@ pub State is saved_state.Stored {
       rules.outcome_follows_from_the_figures(before, after),
     )
     proved require kept_source
+
+    kept_count = tx.keeps_rule(
+      "each sealing or taking back is counted, and no count goes back",
+      rules.revisions_only_go_forward(before, after, tx.user_id),
+    )
+    proved require kept_count
 
     // The tests that break a rule on purpose skip this. The program can't (package.stet).
     if not tx.skips_proof {

@@ -16,6 +16,11 @@ fn sample_state() -> State {
 
 fn force_answer(edit db: State, user_id: Str, figures: List<Cents>) {
   db.answers.put(("elm", user_id), Private(user_id, Answer { figures }))
+  count_change(edit db, user_id)
+}
+
+fn count_change(edit db: State, user_id: Str) {
+  db.revisions.put(("elm", user_id), db.revision("elm", user_id) + 1)
 }
 
 fn force_confirmation(edit db: State, user_id: Str, housemates: List<Text> = ["ann", "bo", "cy"]) {
@@ -132,6 +137,20 @@ test "only you can give your figures" {
   expect broken_rule("bo", db => db.answers.remove(("elm", "ann"))) == rule
 }
 
+test "each sealing or taking back is counted, and no count goes back" {
+  rule = "each sealing or taking back is counted, and no count goes back"
+  anns: (Text, Text) = ("elm", "ann")
+  expect broken_rule("ann", db => force_answer(edit db, "ann", [0, 0, 300_000])) is none
+  expect broken_rule("ann", db => db.answers.put(anns, Private("ann", Answer {
+    figures: [0, 0, 300_000],
+  }))) == rule
+
+  expect broken_rule("ann", db => db.answers.remove(anns)) == rule
+  expect broken_rule("ann", db => db.revisions.put(anns, 0)) == rule
+  expect broken_rule("ann", db => db.revisions.remove(anns)) == rule
+  expect broken_rule("bo", db => count_change(edit db, "ann")) == rule
+}
+
 test "figures are a housemate's, and add up to the total" {
   rule = "figures are a housemate's, and add up to the total"
   expect broken_rule("bo", db => force_answer(edit db, "bo", [0, 1, 300_000])) == rule
@@ -150,7 +169,11 @@ test "figures go when their terms or their owner do" {
 
 test "figures stay while their terms and their owner do" {
   rule = "figures stay while their terms and their owner do"
-  expect broken_rule_from(awaiting_cy(), "bo", clear_bo) is none
+  expect broken_rule_from(awaiting_cy(), "bo", db => {
+    clear_bo(edit db)
+    count_change(edit db, "bo")
+  }) is none
+
   expect broken_rule_from(awaiting_cy(), "ann", clear_bo) == rule
   at_a_removal = broken_rule_from(awaiting_cy(), "ann", db => {
     db.houses.put("elm", house_of(["ann", "bo"]))

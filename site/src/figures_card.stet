@@ -17,7 +17,11 @@ pub view FiguresCard(house: HouseView) {
   live agreement = agreement_shown(house, is_form_open: house.own_figures is none or @is_changing)
 
   // A click gets here before the form that it sends.
-  <section class="card stack" role="presentation" on.click={@agreement.note_click(event.click_count)}>
+  <section
+    class="card stack"
+    role="presentation"
+    on.click={@agreement.note_click(event.click_count)}
+  >
     if house.own_figures is some(own) and not @is_changing {
       if not is_ready(house) {
         <ConfirmationPrompt house={house} agreement={@agreement}/>
@@ -38,6 +42,7 @@ view FiguresPrompt(house: HouseView, agreement: agreement_shown, on.close) {
     await Server.figures.seal(
       house.id,
       @decision.seen,
+      house.own_revision,
       shown.ids,
       shown.method,
       amounts,
@@ -106,8 +111,14 @@ view SealedFigures(house: HouseView, own: List<Cents>, on.change) {
       <button on.click={@is_showing = not @is_showing}>
         if @is_showing { "Hide them" } else { "Show them" }
       </button>
-      <button on.click={on.change()}>"Change them"</button>
-      <button class="ghost" on.click={await Server.figures.take_back(house.id)}>
+      // New figures would be sent behind the taking back, and be refused for not having seen it.
+      <button
+        disabled={Server.figures.take_back.pending_for(house.id) is not none}
+        on.click={on.change()}
+      >
+        "Change them"
+      </button>
+      <button class="ghost" on.click={await Server.figures.take_back(house.id, house.own_revision)}>
         "Take them back"
       </button>
     </div>
