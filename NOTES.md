@@ -27,6 +27,7 @@ The figures:
 - My figures cover every room, none is below zero, and they add up exactly to the total.
 - Only I can give my figures. Nobody else can clear them, except by removing me, changing the rent or the rooms, or deleting the house.
 - Until the reveal, nobody else can learn anything about my figures but that I've given them. That includes the host.
+- Watching my traffic tells nobody more of my figures than how many digits they have in all. No size depends on whether someone else's words match them.
 - Nobody else learns my figures unless I myself confirmed exactly the people who are in the house at the reveal, whatever the order of joining, leaving, removing and answering.
 - A house is revealed as soon as it's full and has everyone's figures and confirmations, and no sooner. The result is made from just those figures.
 - My rent is set by the figures that I last chose to seal. A sealing or a taking back is refused if I've sealed or taken back since, unseen by the page that sent it. It changes nothing, and that page says why.

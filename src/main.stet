@@ -52,7 +52,7 @@ fn main() {
     cores.each(config.core_count(port), _ => {
       // Replies aren't compressed. They have the host's words beside a housemate's figures, so a
       // host on the same network could otherwise guess at those from each reply's size.
-      // `public_page` does compress a document, but not its data if another page asked for it.
+      // Documents are, so `routes.add_page` keeps figures out of them.
       http.serve(
         host,
         port,
@@ -63,7 +63,7 @@ fn main() {
         router => {
           routes.add(edit router)
 
-          router.public_page("GET /*", page)
+          routes.add_page(edit router, page)
           router.health("/healthz", () => true)
         },
       )

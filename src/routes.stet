@@ -1,6 +1,7 @@
 // The server's routes.
-import server/backend
+import server/backend { Request }
 import server/http
+import server/verbs { Verbs }
 import ./account
 import ./account_mail
 import ./figures
@@ -8,6 +9,8 @@ import ./housemates
 import ./houses
 import ./reset
 import ./state { database }
+
+type Caller = http.IfSignedIn<Text>
 
 pub fn config() -> http.Config {
   http.Config {
@@ -25,6 +28,23 @@ pub fn add(edit router: backend.Router) {
   backend.add_sign_out(edit router, database)
   router.background(() => account_mail.send_codes(database))
   router.background(() => account_mail.send_links(database))
+}
+
+// A document is compressed, so its size would confirm a guess that stood in it beside someone's
+// figures. Only the queries listed here are drawn in one, and none of them may return a figure.
+pub fn add_page(edit router: backend.Router, page: http.StaticSite) {
+  router.public_page("GET /*", page, drawn_queries: [
+    "/_calls/account/my_name",
+    "/_calls/account/name_if_signed_in",
+    "/_calls/housemates/invitation",
+    "/_calls/houses/to_edit",
+  ])
+
+  // These screens await figures, so the server doesn't try to draw them.
+  router.read("GET /", (_: Caller, request: Request) => page.document_for(request))
+  router.read("GET /houses/:id", (_: Caller, request: Request, _id: Str) => {
+    page.document_for(request)
+  })
 }
 
 // Says who sent each request.
