@@ -1,9 +1,7 @@
 # Notes
 
 ## Open question
-**What should happen when rounding would break a promise?** The ticket's way of rounding can make someone pay more than they said, or under No envy leave them preferring another room by up to a dollar. It names neither rule, so both outrank it. On just those inputs, the odd dollars go to other people, and if that can't keep both rules, the rents keep their cents. The result says which happened. Would the owner rather loosen either promise by a dollar for houses that round?
-- Two people who both say 1,000.50 / 999.50 for $2,000 pay just that, since either rent would be rounded up past its payer's figure.
-- Under No envy, Ann says 1,000 / 1,000 / 1,000, and so does Bo, and Cy says 0 / 1,400 / 1,600. The rents before rounding are $933.34, $933.33 and $1,133.33. If Ann paid the odd dollar she'd prefer Bo's room, and the same goes for the others, so the cents stay.
+**Should a press also be stopped if my page wasn't asking me when the change came, or has been reloaded since?** The ticket asks for a stop only while it's asking, but says that I must always have been told. So in those cases the page says when someone last left, or the method last changed, just above the button, and one press confirms.
 
 ## Rules that must always hold
 The result:
@@ -57,7 +55,7 @@ Nobody is in charge of the site as a whole, so there's no admin who could look i
 - The host chooses the method. Equal gain is the spec's sum. It's the default, and the method of every house that was saved before there was a choice. A new round's form starts with its house's method.
 - "Round the rents" is off by default, and in every house that was saved before it. It goes with the method: the words "with rounded rents" follow the method's name wherever that's given, and all that's said here of showing, confirming or changing the method covers it.
 - With it on, each rent is rounded down to a whole dollar, even one below zero. The dollars that are then missing go one each to the rents that lost the most cents, and in a tie to whoever joined first.
-- If that would break a rule above, they go to the rents that lost the most cents in all, of the choices that break none, and in a tie to whoever joined first. If there's no such choice, no rent is rounded, and the copied result says so too.
+- Both promises outrank rounding, and neither is loosened by a dollar: nobody pays more than they said, and under No envy nobody prefers another room. If rounding would break either, the dollars go to the rents that lost the most cents in all, of the choices that break neither, and in a tie to whoever joined first. If there's no such choice, no rent is rounded, and the copied result says so too.
 - The result uses the rounded rents everywhere. If rounding moved any, it shows what was added to each or taken off, and says who pays the odd dollars. Sweeteners and equal parts are shown as they were before rounding.
 - Either method is kept even where it gives a rent below zero, and the result then says who is paid, and why. It's also kept where shading one's figures would pay.
 - The host's form, the invitation, the house and wherever I seal or confirm name the method, and say what it promises. The last warning names it, and so does the result, also when copied or printed.

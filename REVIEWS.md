@@ -1,5 +1,7 @@
 # Reviews
 
+The four bugs below have since been fixed, "1.200" is refused, and the owner has settled the other questions. NOTES.md and README.md say what holds today.
+
 ## 2027-01-08, of c01e06b
 Two bugs, both in what happens around sealing. I found no fault in the sums.
 
