@@ -103,8 +103,18 @@ test "a sideways drag or a tap sets a figure on a phone, even after a swipe" {
     expect typed(bo) == ["1300", "0", ""]
     bo.finger_up()
     expect typed(bo) == ["1300", "0", ""]
+    wait(1s)
     bo.tap("Slider for Box")
     expect typed(bo) == ["1300", "0", "1500"]
+  })
+}
+
+test "a touch that only catches a moving page isn't a tap" {
+  play(() => {
+    bo = bos_phone(Household.full())
+    bo.scroll_by(css("form"), 0.0, 100.0)
+    bo.tap("Slider for Garden")
+    expect typed(bo) == ["1300", "1200", ""]
   })
 }
 
