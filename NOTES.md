@@ -84,6 +84,6 @@ Nobody is in charge of the site as a whole, so there's no admin who could look i
 - The total is from 0.01 to 10,000,000, in a currency that has cents.
 - Two rooms in a house can't have the same name.
 - In the form, rooms that are left blank share what the others leave. Figures aren't kept on the device, so a reload loses any that aren't sealed.
-- A finger sets a slider by a tap or a sideways drag. If the browser takes the touch over, as for an incoming call, the figure goes back.
+- A finger sets a slider by a sideways drag, or by a tap while the page is at rest. If the browser takes the touch over, as for an incoming call, the figure goes back.
 - Housemates who have the same name are numbered, as in "Sam" and "Sam (2)".
 - Names of rooms or of housemates count as the same if they differ only in case, in extra spaces or in invisible characters.

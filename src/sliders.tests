@@ -24,6 +24,10 @@ fn typed(tab: BrowserTab) -> List<Text> {
 
 fn page_top(tab: BrowserTab) -> F64 { tab.bounding_box(css("h1")).y }
 
+fn center(tab: BrowserTab, target: Str) {
+  tab.scroll_by(css("form"), 0.0, tab.bounding_box(target).y - 350.0)
+}
+
 // Puts a finger on the target's middle line, at `along` of its width. Returns that point.
 fn touch(tab: BrowserTab, target: Str, along: F64) -> (F64, F64) {
   box = tab.bounding_box(target)
@@ -67,7 +71,7 @@ test "a touch that scrolls changes no figure at any moment, wherever it starts" 
     // The middle two are on the knobs of Box and Attic.
     for along in [0.02, 0.18, 0.43, 0.98] {
       for (down, aside) in swipes {
-        bo.scroll_by(css("form"), 0.0, bo.bounding_box(target).y - 350.0)
+        center(bo, target)
         top = page_top(bo)
         always(
           () => typed(bo) == ["1300", "1200", ""],
@@ -103,6 +107,9 @@ test "a sideways drag or a tap sets a figure on a phone, even after a swipe" {
     expect typed(bo) == ["1300", "0", ""]
     bo.finger_up()
     expect typed(bo) == ["1300", "0", ""]
+
+    // The step would otherwise scroll to it, and tap at once.
+    center(bo, "Slider for Box")
     wait(1s)
     bo.tap("Slider for Box")
     expect typed(bo) == ["1300", "0", "1500"]
