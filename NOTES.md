@@ -1,7 +1,7 @@
 # Notes
 
 ## Open question
-**Should a press also be stopped if my page wasn't asking me when the change came, or has been reloaded since?** The ticket asks for a stop only while it's asking, but says that I must always have been told. So in those cases the page says when someone last left, or the method last changed, just above the button, and one press confirms.
+**Should a press also be stopped if my page wasn't asking me when the change came, or has been reloaded since?** The ticket asks for a stop only while it's asking, but says that I must always have been told. So in those cases the page says when someone last left, or the method last changed, beside the people or the method, and one press confirms.
 
 ## Rules that must always hold
 The result:
